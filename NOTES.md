@@ -1,0 +1,20 @@
+# Notes
+
+## Open questions
+- **Is a moved word that is also miswritten charged once or twice?** It pays one order penalty for
+  the move, and the spelling or accent penalty that it would have paid in its own place.
+- **Is a quite different word in the right place one mistake or two?** One misspelling, since a
+  learner who writes "o" for "eau" has left nothing out.
+- **Have two look-alike words changed places, or are both misspelled?** The text can't say. Within
+  10 words of each other they count as moved. Further apart, as with "son" for "sont" in one
+  sentence and the reverse in a later one, each is a misspelling. Words that differ only in their
+  accents ("a" and "à") are accent mistakes, unless one move explains both.
+
+## Rules that must always hold
+1. I never lose points for how my keyboard encoded a letter.
+2. A word that I moved costs me one order penalty. It is never also missing in one place and extra
+   in another.
+3. My score comes from the accepted answer that treats me best.
+4. Each word that I wrote, and each word of the answer, is accounted for exactly once.
+5. If I write an accepted answer, I get full marks.
+6. I lose exactly the teacher's penalties for the mistakes that I'm shown, and never go below zero.

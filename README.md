@@ -1,0 +1,3 @@
+# Dictation error marker
+
+Marks a learner's dictation against accepted answers. SPEC.md has the brief.
