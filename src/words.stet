@@ -1,0 +1,121 @@
+// Splits a text into words, and reduces each to the forms in which it's compared.
+import unicode
+
+pub data Word {
+  before: Text,          // The spaces and punctuation that lead up to the word.
+  shown: Text,           // The word with its capitals, for the report.
+  spelling: List<Char>,  // The word in lower case, with each accent after its letter.
+  letters: List<Char>,   // The spelling without its accents.
+}
+
+pub data Passage { words: List<Word>, ending: Text }
+
+pub fn read_passage(text: Str) -> Passage { split(unicode.nfd(text)) }
+
+fn split(decomposed: Str) -> Passage {
+  chars = decomposed.char_list().filter(c => not is_invisible(c))
+  var words = List<Word>(), before = "", word = ""
+  for at, c in chars {
+    if continues_word(c, is_open: not word.is_empty(), next: chars.get(at + 1)) {
+      word.push_char(c)
+      continue
+    }
+
+    if not word.is_empty() {
+      words.push(Word.new(replace(edit before, ""), replace(edit word, "")))
+    }
+
+    before.push_char(c)
+  }
+
+  if not word.is_empty() { words.push(Word.new(replace(edit before, ""), word)) }
+
+  Passage { words, ending: before }
+}
+
+// An apostrophe belongs to a word only between two of its letters. Elsewhere it's a quotation mark.
+fn continues_word(c: Char, is_open: Bool, next: Char?) -> Bool {
+  if is_apostrophe(c) {
+    return is_open and next is some(following) and starts_word(following)
+  }
+
+  starts_word(c) or (is_open and is_mark(c))
+}
+
+fn starts_word(c: Char) -> Bool {
+  (unicode.is_letter(c) or unicode.is_digit(c)) and not is_apostrophe(c)
+}
+
+// Keyboards and phones put any of these where an apostrophe is meant.
+fn is_apostrophe(c: Char) -> Bool { c is '\'' | '’' | '‘' | 'ʼ' | '´' | '`' | '′' | '＇' }
+
+fn is_mark(c: Char) -> Bool {
+  unicode.category(c) is :nonspacing_mark | :spacing_mark | :enclosing_mark
+}
+
+// Soft hyphens, byte-order marks, zero-width spaces and the like.
+fn is_invisible(c: Char) -> Bool { unicode.is_default_ignorable(c) }
+
+fn is_latin(c: Char) -> Bool { unicode.script(c) is :latin }
+
+fn Word.new(take before: Text, typed: Str) -> Word {
+  spelling = spelling_of(typed)
+  Word { before, shown: unicode.nfc(typed), letters: without_accents(spelling), spelling }
+}
+
+fn spelling_of(typed: Str) -> List<Char> {
+  // Apostrophes go first, because NFKD would turn ´ into a space and an accent.
+  var plain = ""
+  for c in typed.chars {
+    plain.push_char(if is_apostrophe(c) { '\'' } else { c })
+  }
+
+  // NFKD takes apart ligatures such as ﬁ and ĳ, and narrows full-width letters.
+  var spelling = List<Char>()
+  for c in unicode.fold_simple(unicode.nfkd(plain)).chars { push_usual_form(edit spelling, c) }
+  spelling
+}
+
+const dot_above: Char = '\u{307}'
+const comma_below: Char = '\u{326}'
+const cedilla: Char = '\u{327}'
+
+// Handles the letters that keyboards encode in several ways, but that Unicode doesn't call equal.
+fn push_usual_form(edit spelling: List<Char>, c: Char) {
+  previous = spelling.last()
+  if c == 'œ' {
+    // Most French keyboards have no key for it.
+    spelling.extend(['o', 'e'])
+  } else if c == comma_below and previous is some('s' | 't') {
+    // Older Romanian keyboards type ş and ţ for ș and ț.
+    spelling.push(cedilla)
+  } else if is_mark(c) and previous == 'ı' {
+    // An accent takes the place of an i's dot, so some programs put it on a dotless ı.
+    spelling[spelling.size - 1] = 'i'
+    spelling.push(c)
+  } else if not (c == dot_above and previous == 'i') {
+    // The dot that's skipped comes from İ, whose lower case is a plain i.
+    spelling.push(c)
+  }
+}
+
+// In other scripts a mark may be a vowel, or make another letter, so it stays.
+fn without_accents(spelling: [Char]) -> List<Char> {
+  var letters = List<Char>()
+  for c in spelling {
+    is_accent = is_mark(c) and letters.last() is some(base) and is_latin(base)
+    if not is_accent { letters.push(base_letter(c)) }
+  }
+
+  letters
+}
+
+// A reader sees these as accented letters, but Unicode doesn't take them apart.
+table base_letter(c: Char) -> Char {
+  'ø'  => 'o'
+  'ł'  => 'l'
+  'đ'  => 'd'
+  'ħ'  => 'h'
+  'ı'  => 'i'
+  else => c
+}

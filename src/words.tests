@@ -1,0 +1,69 @@
+fn shown(text: Str) -> List<Text> { read_passage(text).words.map(word => word.shown) }
+fn spellings(text: Str) -> List<List<Char>> { read_passage(text).words.map(word => word.spelling) }
+fn letters(text: Str) -> List<List<Char>> { read_passage(text).words.map(word => word.letters) }
+
+test "punctuation, hyphens and any kind of space separate words" {
+  expect shown("« Peut-être,\u{a0}dit-il…\r\nen 1984 ! »")
+    == ["Peut", "être", "dit", "il", "en", "1984"]
+  expect shown(each("", " \n", "?!", "\u{301}", "'")).is_empty()
+}
+
+test "an apostrophe is part of a word only between letters" {
+  expect shown("'l’école' isn't the dogs' ''x") == ["l’école", "isn't", "the", "dogs", "x"]
+}
+
+test "capitals don't count" {
+  expect spellings("ÉTÉ Œuf İzmir STRAẞE") == spellings("été œuf izmir straße")
+}
+
+test "the ways to encode a letter are spelled alike" {
+  (one, other) = each(
+    ("été", "e\u{301}te\u{301}"),
+    ("Việt", "Vie\u{302}\u{323}t"),
+    ("Việt", "Vie\u{323}\u{302}t"),
+    ("Việt", "Viê\u{323}t"),
+    ("Ångström", "\u{212b}ngstro\u{308}m"),
+    ("fin", "ﬁn"),
+    ("ijs", "ĳs"),
+    ("été", "ｅ\u{301}ｔé"),
+    ("cœur", "coeur"),
+    ("științe", "ştiinţe"),
+    ("naïf", "naı\u{308}f"),
+    ("l'eau", "l’eau"),
+    ("l'eau", "lʼeau"),
+    ("l'eau", "l´eau"),
+    ("dictée", "\u{feff}dic\u{ad}te\u{200d}\u{301}e"),
+  )
+  expect spellings(one).size == 1
+  expect spellings(one) == spellings(other)
+}
+
+test "an accent changes the spelling, but not the letters" {
+  (accented, plain) = each(
+    ("àâäçéèêëîïôùûüÿ", "aaaceeeeiiouuuy"),
+    ("señor", "senor"),
+    ("Łódź", "lodz"),
+    ("smørbrød", "smorbrod"),
+    ("Đường", "duong"),
+    ("ışık", "isik"),
+    ("žluťoučký", "zlutoucky"),
+  )
+  expect spellings(accented) != spellings(plain)
+  expect letters(accented) == spellings(plain)
+}
+
+test "different letters stay different" {
+  (one, other) = each(("Maße", "Masse"), ("its", "it's"), ("мой", "мои"), ("कि", "क"))
+  expect letters(one) != letters(other)
+}
+
+test "the words and what's between them make up all that's visible" (text: Text) {
+  passage = read_passage(text)
+  rebuilt = passage.words.map(word => word.before + word.shown).join("") + passage.ending
+  var visible = ""
+  for c in text.chars {
+    if not unicode.is_default_ignorable(c) { visible.push_char(c) }
+  }
+
+  expect unicode.nfd(rebuilt) == unicode.nfd(visible)
+}
