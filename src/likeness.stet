@@ -1,0 +1,47 @@
+// How much one word looks like another.
+import ./words { Word }
+
+// The cases run from the most alike to the least.
+pub type Likeness =
+  | same     // Spelled the same, with the same accents.
+  | accents  // Only the accents differ.
+  | close    // Fewer than half of the letters are wrong.
+  | halfway  // Half of the letters are wrong, as in "le" and "la".
+  | unlike
+
+pub fn Likeness.has_same_letters(self) -> Bool { self is :same | :accents }
+
+pub fn likeness_of(one: Word, other: Word) -> Likeness {
+  if one.letters == other.letters {
+    return if one.spelling == other.spelling { :same } else { :accents }
+  }
+
+  longer = max(one.letters.size, other.letters.size)
+  shorter = min(one.letters.size, other.letters.size)
+  if 2 * (longer - shorter) > longer { return :unlike }  // The lengths alone settle it.
+
+  edits = edit_distance(one.letters, other.letters)
+  if 2 * edits < longer { :close } else if 2 * edits == longer { :halfway } else { :unlike }
+}
+
+// The fewest letters to add, drop, replace or swap with a neighbor, to turn one word into the
+// other. No letter is edited twice.
+fn edit_distance(one: [Char], other: [Char]) -> Int {
+  // Each row holds the distances from one prefix of `one` to all the prefixes of `other`.
+  var row = List.filled_by(other.size + 1, length => Int(length))
+  var above = List.filled(other.size + 1, 0), two_above = List.filled(other.size + 1, 0)
+  for i, letter in one {
+    swap(edit two_above, edit above)
+    swap(edit above, edit row)
+    row[0] = i + 1
+    for j, other_letter in other {
+      replaced = above[j] + if letter == other_letter { 0 } else { 1 }
+      row[j + 1] = min(replaced, min(above[j + 1], row[j]) + 1)
+      if i > 0 and j > 0 and letter == other[j - 1] and one[i - 1] == other_letter {
+        row[j + 1] = min(row[j + 1], two_above[j - 1] + 1)
+      }
+    }
+  }
+
+  row[other.size]
+}
