@@ -1,0 +1,78 @@
+import ./words { read_passage }
+
+// Lists the mistakes in the written words, and then the omitted words.
+fn mistakes(written: Str, answer: Str) -> Text {
+  words = read_passage(written).words
+  expected = read_passage(answer).words
+  marking = mark_words(words, expected)
+  var found = List<Text>()
+  for at, mark in marking.marks {
+    for kind in Kind.all {
+      if mark.is_charged_for(kind) { found.push("{kind.name} {words[at].shown}") }
+    }
+  }
+
+  for at in marking.omitted { found.push("omitted {expected[at].shown}") }
+  found.join(", ")
+}
+
+test "each kind of mistake is told apart" {
+  answer = "Le petit élève dort."
+  expect mistakes("le petit e\u{301}le\u{300}ve, dort", answer) == ""
+  expect mistakes("Le peti élève dort", answer) == "spelling peti"
+  expect mistakes("Le petit eléve dort", answer) == "accent eléve"
+  expect mistakes("Le pétit élève dort", answer) == "accent pétit"
+  expect mistakes("Le élève dort", answer) == "omitted petit"
+  expect mistakes("Le petit élève dort bien", answer) == "extra bien"
+}
+
+test "a word with wrong letters and wrong accents is one misspelling" {
+  expect mistakes("un elefant", "un éléphant") == "spelling elefant"
+}
+
+test "a quite different word in the right place is one misspelling" {
+  expect mistakes("une o claire", "une eau claire") == "spelling o"
+}
+
+test "a misspelling beside an omission is paired with the word that it resembles" {
+  expect mistakes("un chevale blanc", "un grand cheval blanc") == "spelling chevale, omitted grand"
+  expect mistakes("un gran blanc", "un grand cheval blanc") == "spelling gran, omitted cheval"
+}
+
+test "either side may be empty" {
+  expect mistakes("", "il pleut") == "omitted il, omitted pleut"
+  expect mistakes("il pleut", "") == "extra il, extra pleut"
+}
+
+// Few words, so that they repeat, with every degree of likeness among them.
+table Sample | text: Str {
+  a          | "a"
+  a_grave    | "à"
+  le         | "le"
+  la         | "la"
+  les        | "les"
+  chat       | "chat"
+  chats      | "chats"
+  dort       | "dort"
+}
+
+fn words_of(samples: [Sample]) -> List<Word> {
+  read_passage(samples.map(sample => sample.text).join(" ")).words
+}
+
+fn counts(written: [Sample], answer: [Sample]) -> List<(Kind, Int)> {
+  marking = mark_words(words_of(written), words_of(answer))
+  Kind.all.map(kind => (kind, Int(marking.count(kind)))).filter(((_, count)) => count > 0)
+}
+
+test "a perfect copy has no mistakes" (answer: List<Sample>) {
+  expect counts(answer, answer).is_empty()
+}
+
+test "words that are left out or added are charged as just that" (drawn: List<(Sample, Bool)>) {
+  whole = drawn.map(((sample, _)) => sample)
+  part = drawn.filter(((_, is_kept)) => is_kept).map(((sample, _)) => sample)
+  if part.size == whole.size { return }
+  expect counts(part, whole) == [(Kind.omitted, whole.size - part.size)]
+  expect counts(whole, part) == [(Kind.extra, whole.size - part.size)]
+}

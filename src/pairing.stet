@@ -1,0 +1,25 @@
+// Which written word stands for which word of the answer. A word with no partner is called loose.
+import ./line_up { Pair }
+
+pub type Pairing {
+  pub readonly expected_for: List<Size?>,  // For each written word.
+  pub readonly written_for: List<Size?>,   // For each word of the answer.
+}
+
+pub fn Pairing.new(written_size: Size, expected_size: Size) -> Pairing {
+  Pairing {
+    expected_for: List<Size?>.filled(written_size, none),
+    written_for: List<Size?>.filled(expected_size, none),
+  }
+}
+
+pub fn Pairing.are_loose(self, pair: Pair) -> Bool {
+  @expected_for[pair.written] is none and @written_for[pair.expected] is none
+}
+
+// Does nothing if either word already has a partner.
+pub fn Pairing.join_if_loose(edit self, pair: Pair) {
+  if not @are_loose(pair) { return }
+  @expected_for[pair.written] = pair.expected
+  @written_for[pair.expected] = pair.written
+}
