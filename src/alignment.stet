@@ -4,6 +4,11 @@ import ./line_up { Pair, line_up }
 import ./pairing { Pairing }
 import ./words { Word }
 
+// How many words apart two places can be and still count as near each other.
+const nearby = 10
+
+// One word that's right outweighs two that only resemble their partners. Otherwise "te le" for
+// "le te" would be two misspellings, and not one move.
 table weight_of(likeness: Likeness) -> u16 {
   :same    => 100
   :accents => 45
@@ -19,10 +24,69 @@ fn Texts.likeness(self, pair: Pair) -> Likeness {
   likeness_of(@written[pair.written], @expected[pair.expected])
 }
 
+// Each pass pairs words that the passes before it left loose, so the surest readings come first.
+// The teacher's penalties play no part: they price the mistakes, and don't decide what they are.
 pub fn align(written: [Word], expected: [Word]) -> Pairing {
   texts = Texts { written, expected }
   draft = line_up(written.size, expected.size, pair => weight_of(texts.likeness(pair)))
   var pairing = Pairing.new(written.size, expected.size)
-  for pair in draft { pairing.join_if_loose(pair) }
+  for pair in draft {
+    if texts.likeness(pair).has_same_letters() { pairing.join_if_loose(pair) }
+  }
+
+  places = places_in_answer(draft, written.size)
+  anywhere = expected.size
+  texts.pair_nearest(edit pairing, places, :same, anywhere)
+  texts.pair_nearest(edit pairing, places, :accents, anywhere)
+  texts.pair_replacements(edit pairing)
+
+  // What's left may be both moved and misspelled. The further it went, the closer it has to look.
+  texts.pair_nearest(edit pairing, places, :close, anywhere)
+  texts.pair_nearest(edit pairing, places, :halfway, nearby)
   pairing
+}
+
+// For each written word, the position in the answer that the draft has reached by then.
+fn places_in_answer(draft: [Pair], written_size: Size) -> List<Size> {
+  var places = List<Size>(), reached: Size = 0
+  for pair in draft {
+    places.grow_to(pair.written, reached)
+    places.push(pair.expected)
+    reached = pair.expected + 1
+  }
+
+  places.grow_to(written_size, reached)
+  places
+}
+
+// Pairs loose words that have the given likeness, in any order, starting with the shortest moves.
+fn Texts.pair_nearest(self, edit pairing: Pairing, places: [Size], wanted: Likeness, reach: Size) {
+  for distance in 0..reach + 1 {
+    for written, place in places {
+      @pair_if_alike(edit pairing, written, place + distance, wanted)
+      @pair_if_alike(edit pairing, written, place - distance, wanted)
+    }
+  }
+}
+
+fn Texts.pair_if_alike(
+  self,
+  edit pairing: Pairing,
+  written: Size,
+  expected: Int,
+  wanted: Likeness,
+) {
+  if not 0 <= expected < @expected.size { return }
+  pair = Pair { written, expected }
+  if pairing.are_loose(pair) and @likeness(pair) == wanted { pairing.join_if_loose(pair) }
+}
+
+// Pairs loose words that stand in the same place between their paired neighbors, however unlike.
+fn Texts.pair_replacements(self, edit pairing: Pairing) {
+  in_order = line_up(@written.size, @expected.size, pair => {
+    if pairing.has(pair) { return weight_of(:same) }
+    if pairing.are_loose(pair) { weight_of(@likeness(pair)) } else { 0 }
+  })
+
+  for pair in in_order { pairing.join_if_loose(pair) }
 }

@@ -1,8 +1,9 @@
 // Sorts the differences between a learner's words and one answer into kinds of mistake.
 import ./alignment { align }
+import ./line_up { Pair }
 import ./words { Word }
 
-pub type Kind = spelling | accent | omitted | extra
+pub type Kind = spelling | accent | omitted | extra | order
 
 // What's wrong with the way that a word is written.
 pub type Slip = spelling | accent
@@ -11,7 +12,7 @@ pub type Slip = spelling | accent
 pub type Mark = extra | paired(Partner)
 
 // The word of the answer that a written word stands for, and how the two differ.
-pub data Partner { expected: Size, slip: Slip? }
+pub data Partner { expected: Size, slip: Slip?, is_moved: Bool }
 
 pub data Marking {
   marks: List<Mark>,    // One for each written word.
@@ -20,12 +21,16 @@ pub data Marking {
 
 pub fn mark_words(written: [Word], expected: [Word]) -> Marking {
   pairing = align(written, expected)
+  in_order = pairing.in_order()
   var marks = List<Mark>()
   for at, word in written {
     marks.push(match pairing.expected_for[at] {
       none => :extra
-      some(position) =>
-        :paired(Partner { expected: position, slip: slip_in(word, expected[position]) })
+      some(position) => :paired(Partner {
+        expected: position,
+        slip: slip_in(word, expected[position]),
+        is_moved: not in_order.has(Pair { written: at, expected: position }),
+      })
     })
   }
 
@@ -48,6 +53,7 @@ pub fn Mark.is_charged_for(self, kind: Kind) -> Bool {
   match kind {
     :spelling => partner.slip == :spelling
     :accent => partner.slip == :accent
+    :order => partner.is_moved
     :omitted | :extra => false
   }
 }

@@ -44,6 +44,46 @@ test "either side may be empty" {
   expect mistakes("il pleut", "") == "extra il, extra pleut"
 }
 
+test "a moved word is one order mistake, however far it went" {
+  answer = "hier le vieux chat de la voisine a dormi sur le mur du jardin"
+  expect mistakes("le vieux chat de la voisine a dormi sur le mur du jardin hier", answer)
+    == "order hier"
+  expect mistakes("jardin hier le vieux chat de la voisine a dormi sur le mur du", answer)
+    == "order jardin"
+  expect mistakes("je le te donne", "je te le donne") == "order le"
+}
+
+test "each word of a moved phrase is an order mistake" {
+  expect mistakes("il a plu hier soir", "hier soir il a plu") == "order hier, order soir"
+}
+
+test "two words that change places have both moved" {
+  expect mistakes("the bone ate the dog", "the dog ate the bone") == "order bone, order dog"
+}
+
+test "a word that's moved and miswritten is neither omitted nor extra" {
+  expect mistakes("il pleut en ville ete", "été il pleut en ville") == "accent ete, order ete"
+  expect mistakes("il dort bien elefant", "éléphant il dort bien")
+    == "spelling elefant, order elefant"
+  expect mistakes("le très grand bato", "le bateau très grand") == "spelling bato, order bato"
+}
+
+test "moving a word past misspelled words doesn't move them" {
+  expect mistakes("ici chat noir", "chats noirs ici") == "order ici, spelling chat, spelling noir"
+}
+
+test "a moved word is found even if another has taken its place" {
+  expect mistakes("euh il pleut hier", "hier il pleut") == "extra euh, order hier"
+}
+
+test "an unrelated extra word doesn't make up for an omission" {
+  expect mistakes("il pleut fort", "hier il pleut") == "extra fort, omitted hier"
+}
+
+test "of two copies, the nearer one has moved" {
+  expect mistakes("the a b c d e f the g", "a b c d the e f g") == "extra the, order the"
+}
+
 // Few words, so that they repeat, with every degree of likeness among them.
 table Sample | text: Str {
   a          | "a"
@@ -75,4 +115,25 @@ test "words that are left out or added are charged as just that" (drawn: List<(S
   if part.size == whole.size { return }
   expect counts(part, whole) == [(Kind.omitted, whole.size - part.size)]
   expect counts(whole, part) == [(Kind.extra, whole.size - part.size)]
+}
+
+test "moving any one word costs exactly one order mistake" (
+  answer: List<Sample>,
+  from: u8,
+  to: u8,
+) {
+  if answer.is_empty() { return }
+  var written = copy answer
+  moved = written.remove(Int(from) % answer.size)
+  written.insert(Int(to) % answer.size, moved)
+  if written != answer { expect counts(written, answer) == [(Kind.order, 1)] }
+}
+
+test "no word is both omitted and extra" (written: List<Sample>, answer: List<Sample>) {
+  marking = mark_words(words_of(written), words_of(answer))
+  for at, mark in marking.marks {
+    if mark == :extra {
+      expect marking.omitted.all(position => answer[position] != written[at])
+    }
+  }
 }

@@ -1,5 +1,5 @@
 // Which written word stands for which word of the answer. A word with no partner is called loose.
-import ./line_up { Pair }
+import ./line_up { Pair, line_up }
 
 pub type Pairing {
   pub readonly expected_for: List<Size?>,  // For each written word.
@@ -13,6 +13,8 @@ pub fn Pairing.new(written_size: Size, expected_size: Size) -> Pairing {
   }
 }
 
+pub fn Pairing.has(self, pair: Pair) -> Bool { @expected_for[pair.written] == pair.expected }
+
 pub fn Pairing.are_loose(self, pair: Pair) -> Bool {
   @expected_for[pair.written] is none and @written_for[pair.expected] is none
 }
@@ -22,4 +24,9 @@ pub fn Pairing.join_if_loose(edit self, pair: Pair) {
   if not @are_loose(pair) { return }
   @expected_for[pair.written] = pair.expected
   @written_for[pair.expected] = pair.written
+}
+
+// As many of the pairs as possible that are in the same order on both sides. The rest have moved.
+pub fn Pairing.in_order(self) -> List<Pair> {
+  line_up(@expected_for.size, @written_for.size, pair => if @has(pair) { 1 } else { 0 })
 }
