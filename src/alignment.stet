@@ -34,6 +34,8 @@ pub fn align(written: [Word], expected: [Word]) -> Pairing {
     if texts.likeness(pair).has_same_letters() { pairing.join_if_loose(pair) }
   }
 
+  texts.pair_misspellings(edit pairing, draft)
+
   places = places_in_answer(draft, written.size)
   anywhere = expected.size
   texts.pair_nearest(edit pairing, places, :same, anywhere)
@@ -44,6 +46,40 @@ pub fn align(written: [Word], expected: [Word]) -> Pairing {
   texts.pair_nearest(edit pairing, places, :close, anywhere)
   texts.pair_nearest(edit pairing, places, :halfway, nearby)
   pairing
+}
+
+// A learner who confuses "son" with "sont" often writes a word that the answer has somewhere else.
+// So the draft's look-alikes are settled before any moves are, unless a short move explains them.
+fn Texts.pair_misspellings(self, edit pairing: Pairing, draft: [Pair]) {
+  look_alikes = draft.filter(pair => @likeness(pair) is :close | :halfway)
+  var if_all_kept = copy pairing
+  for pair in look_alikes { if_all_kept.join_if_loose(pair) }
+
+  // A move is the better reading only if it makes no more mistakes: either look-alikes have changed
+  // places with each other, or one of the two words has a twin that nothing else accounts for.
+  misspellings = look_alikes.filter(pair => {
+    @twins_nearby(pairing, pair) < 2 and @twins_nearby(if_all_kept, pair) == 0
+  })
+
+  for pair in misspellings { pairing.join_if_loose(pair) }
+}
+
+// How many of the pair's two words have a loose word with the same letters near the other one.
+fn Texts.twins_nearby(self, pairing: Pairing, pair: Pair) -> Int {
+  in_answer = positions_near(pair.expected, @expected.size).any(at => {
+    pairing.written_for[at] is none and @expected[at].letters == @written[pair.written].letters
+  })
+
+  in_written = positions_near(pair.written, @written.size).any(at => {
+    pairing.expected_for[at] is none and @written[at].letters == @expected[pair.expected].letters
+  })
+
+  [in_answer, in_written].count(has_twin => has_twin)
+}
+
+fn positions_near(center: Size, size: Size) -> List<Int> {
+  first = max(center - nearby, 0)
+  List.filled_by(min(center + nearby + 1, size) - first, offset => first + offset)
 }
 
 // For each written word, the position in the answer that the draft has reached by then.

@@ -84,6 +84,30 @@ test "of two copies, the nearer one has moved" {
   expect mistakes("the a b c d e f the g", "a b c d the e f g") == "extra the, order the"
 }
 
+test "look-alikes that change places have moved if they're near, and are misspelled if not" {
+  expect mistakes("the mat sat on the cat", "the cat sat on the mat") == "order mat, order cat"
+  near = "1 2 3 4 5 6 7 8 9"
+  expect mistakes("sont {near} son", "son {near} sont") == "order sont, order son"
+  expect mistakes("sont {near} 10 son", "son {near} 10 sont") == "spelling sont, spelling son"
+}
+
+test "accents on the wrong words aren't moves" {
+  expect mistakes("il à été a Paris", "il a été à Paris") == "accent à, accent a"
+}
+
+test "a misspelling isn't taken for a move from an omission far away" {
+  far = "1 2 3 4 5 6 7 8 9 10"
+  expect mistakes("le chats {far} chien", "les chats {far} le chien") == "spelling le, omitted le"
+}
+
+test "a word that lands where a look-alike was omitted has moved" {
+  expect mistakes("sat down on cat", "cat sat down on mat") == "order cat, omitted mat"
+}
+
+test "two misspellings aren't turned into a move, an omission and an extra word" {
+  expect mistakes("le chats et la chien", "les chats et le chien") == "spelling le, spelling la"
+}
+
 // Few words, so that they repeat, with every degree of likeness among them.
 table Sample | text: Str {
   a          | "a"
