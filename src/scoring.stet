@@ -1,0 +1,79 @@
+// Prices the mistakes, and chooses the accepted answer that costs the learner least.
+import ./marking { Kind, Marking, mark_words }
+import ./words { Word, read_passage }
+
+pub type Points = Decimal(2)
+
+// A penalty, or full marks. The ceiling is there only to keep the totals from overflowing.
+pub type Amount = Points where 0 <= it <= 1_000_000, "must be from 0 to 1000000"
+
+pub data Penalties {
+  spelling: Amount,
+  accent: Amount,
+  omitted: Amount,
+  extra: Amount,
+  order: Amount,
+}
+
+pub fn Penalties.for_kind(self, kind: Kind) -> Amount {
+  match kind {
+    :spelling => @spelling
+    :accent => @accent
+    :omitted => @omitted
+    :extra => @extra
+    :order => @order
+  }
+}
+
+pub fn Penalties.subtotal(self, marking: Marking, kind: Kind) -> Points {
+  @for_kind(kind) * marking.count(kind)
+}
+
+pub fn Penalties.total(self, marking: Marking) -> Points {
+  Kind.all.sum(kind => @subtotal(marking, kind))
+}
+
+pub fn score(full_marks: Amount, lost: Points) -> Points {
+  if lost < full_marks { full_marks - lost } else { 0 }
+}
+
+pub data Answer { line_number: Int, words: List<Word> }
+
+// Each line that has a word on it is one accepted answer.
+pub fn read_answers(text: Str) -> List<Answer> {
+  var answers = List<Answer>()
+  for index, line in text.lines() {
+    words = read_passage(line).words
+    if not words.is_empty() { answers.push(Answer { line_number: index + 1, words }) }
+  }
+
+  answers
+}
+
+// The learner's words as marked against one answer.
+pub data Assessment { answer: Answer, marking: Marking, lost: Points }
+
+fn assess(written: [Word], answer: Answer, penalties: Penalties) -> Assessment {
+  marking = mark_words(written, answer.words)
+  Assessment { answer, lost: penalties.total(marking), marking }
+}
+
+// Answers that cost the same are ranked by their number of mistakes, and then by their order in
+// the file. Returns none only if there are no answers.
+pub fn best_assessment(written: [Word], answers: [Answer], penalties: Penalties) -> Assessment? {
+  var best: Assessment? = none
+  for answer in answers {
+    candidate = assess(written, answer, penalties)
+    if best is some(leader) and not candidate.is_better_than(leader) { continue }
+    best = candidate
+  }
+
+  best
+}
+
+fn Assessment.is_better_than(self, other: Assessment) -> Bool {
+  if @lost != other.lost { return @lost < other.lost }
+  @mistake_count() < other.mistake_count()
+}
+
+fn Assessment.mistake_count(self) -> Int { Kind.all.sum(kind => Int(@marking.count(kind))) }
