@@ -1,0 +1,74 @@
+// Puts numbered marks in the learner's text, with a correction for each mistake.
+import printf
+import unicode
+import ./marking { Kind, Mark, Marking }
+import ./words { Passage, Word }
+
+// A word that's both moved and miswritten has two corrections with the same number.
+pub data Correction { number: Size, kind: Kind, advice: Text }
+
+pub data MarkedCopy { text: Text, corrections: List<Correction> }
+
+pub fn MarkedCopy.new(written: Passage, expected: [Word], marking: Marking) -> MarkedCopy {
+  var marked = MarkedCopy { text: "", corrections: [] }
+  var unshown = marking.omitted[..]
+  for at, word in written.words {
+    mark = marking.marks[at]
+    due = if mark is :paired(partner) and not partner.is_moved {
+      unshown.partition_point(position => position < partner.expected)
+    } else {
+      0
+    }
+
+    // The omissions go ahead of the learner's punctuation, up to where the answer has its own.
+    attached = unshown[..due].find_where(position => not expected[position].before.is_blank())
+    split = if at == 0 { 0 } else { attached else due }
+    for position in unshown[..split] { marked.add_omission(" ", expected[position], "") }
+    marked.text.add(word.before)
+    for position in unshown[split..due] { marked.add_omission("", expected[position], " ") }
+    unshown = unshown[due..]
+    marked.add_word(word, mark, expected)
+  }
+
+  for position in unshown { marked.add_omission(" ", expected[position], "") }
+  MarkedCopy { ..marked, text: printable(marked.text + written.ending) }
+}
+
+fn MarkedCopy.next_number(self) -> Size { (@corrections.last()?.number else 0) + 1 }
+
+fn MarkedCopy.add_omission(edit self, before: Str, word: Word, after: Str) {
+  number = @next_number()
+  @text.add("{before}[…]{superscript(number)}{after}")
+  @corrections.push(Correction { number, kind: :omitted, advice: "\"{word.shown}\" is missing" })
+}
+
+fn MarkedCopy.add_word(edit self, word: Word, mark: Mark, expected: [Word]) {
+  number = @next_number()
+  kinds = Kind.all.filter(kind => mark.is_charged_for(kind))
+  @text.add(if kinds.is_empty() { word.shown } else { "[{word.shown}]{superscript(number)}" })
+  for kind in kinds {
+    advice = "\"{word.shown}\" {remedy(mark, kind, expected)}"
+    @corrections.push(Correction { number, kind, advice })
+  }
+}
+
+fn remedy(mark: Mark, kind: Kind, expected: [Word]) -> Text {
+  :paired(partner) = mark else return "isn't needed"
+  if kind != :order { return "should be \"{expected[partner.expected].shown}\"" }
+  if partner.expected == 0 { return "belongs at the start" }
+  "belongs after \"{expected[partner.expected - 1].shown}\""
+}
+
+const superscript_digits: [Char; 10] = ['⁰', '¹', '²', '³', '⁴', '⁵', '⁶', '⁷', '⁸', '⁹']
+
+fn superscript(number: Size) -> Text {
+  var raised = ""
+  for digit in "{number}".bytes { raised.push_char(superscript_digits[digit - '0']) }
+  raised
+}
+
+// Keeps the learner's lines, but no control character that could redraw the teacher's screen.
+fn printable(text: Str) -> Text {
+  composed = unicode.nfc(text.trim()).replace("\r\n", "\n").replace("\r", "\n").replace("\t", " ")
+  composed.lines().map(line => printf.replace_control_chars(line)).join("\n")
+}
