@@ -76,4 +76,4 @@ fn Assessment.is_better_than(self, other: Assessment) -> Bool {
   @mistake_count() < other.mistake_count()
 }
 
-fn Assessment.mistake_count(self) -> Int { Kind.all.sum(kind => Int(@marking.count(kind))) }
+pub fn Assessment.mistake_count(self) -> Int { Kind.all.sum(kind => Int(@marking.count(kind))) }

@@ -119,3 +119,7 @@ table base_letter(c: Char) -> Char {
   'ı'  => 'i'
   else => c
 }
+
+pub fn Word.has_other_script(self) -> Bool {
+  @letters.any(c => unicode.is_letter(c) and not is_latin(c))
+}

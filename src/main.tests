@@ -1,0 +1,97 @@
+// These tests run the real main on a simulated machine.
+import server/scenarios { CommandResult, run_command, write_file }
+
+const example_text: [u8] = embed "../examples/learner.txt"
+const example_answers: [u8] = embed "../examples/answers.txt"
+
+fn with_example(scene: fn()) {
+  scenarios.run(main, autostart: false, () => {
+    write_file("text", example_text)
+    write_file("answers", example_answers)
+    scene()
+  })
+}
+
+fn refusal(message: Str) -> CommandResult {
+  CommandResult { exit_code: 2, stderr: "dictation: {message}\n" }
+}
+
+test "the example is marked and scored" with scenarios {
+  expected = """
+    Marked against the answer on line 2, the best of 2.
+
+    Le [peti]¹ élève a perdu [hier]² sa clef dans la [foret]³.
+    Il est rentré […]⁴ tard [a]⁵ la [la]⁶ maison.
+
+    1  spelling  "peti" should be "petit"
+    2  order     "hier" belongs at the start
+    3  accent    "foret" should be "forêt"
+    4  omitted   "très" is missing
+    5  accent    "a" should be "à"
+    6  extra     "la" isn't needed
+
+    Mistake   Count  Each  Lost
+    spelling      1     1     1
+    accent        2   0.5     1
+    omitted       1     1     1
+    extra         1     1     1
+    order         1   0.5   0.5
+    total         6         4.5
+
+    Score: 15.5 / 20
+    """
+  with_example(() => {
+    expect run_command("text answers") == CommandResult { stdout: "{expected}\n" }
+  })
+}
+
+test "each option sets its own amount" with scenarios {
+  with_example(() => {
+    write_file("answers", "a b c d")
+    (text, option, score) = each(
+      ("b c d a", "--order 7", "13 / 20"),
+      ("aa b c d", "--spelling 7", "13 / 20"),
+      ("à b c d", "--accent 7", "13 / 20"),
+      ("b c d", "--omitted 7", "13 / 20"),
+      ("a a b c d", "--extra 7", "13 / 20"),
+      ("", "--out-of 100", "96 / 100"),
+      ("", "--omitted 7", "0 / 20"),
+    )
+    expect run_command("- answers {option}", input: text).stdout.ends_with("\nScore: {score}\n")
+  })
+}
+
+test "a perfect text gets full marks, whichever file has the combining accents" with scenarios {
+  with_example(() => {
+    (answer, text) = each(("Été\n", "E\u{301}te\u{301}"), ("\u{feff}E\u{301}te\u{301}\r\n", "Été"))
+    write_file("answers", answer)
+    expect run_command("- answers", input: text).stdout
+      == "Marked against the answer on line 1.\n\nÉté\n\nNo mistakes.\n\nScore: 20 / 20\n"
+  })
+}
+
+test "the report says when another script is left out" with scenarios {
+  with_example(() => {
+    write_file("answers", "καλημέρα")
+    expect run_command("- answers", input: "καλημερα").stdout.ends_with(
+      "\nNote: accents are told from spelling only on Latin letters.\n\nScore: 19 / 20\n"
+    )
+  })
+}
+
+test "input that can't be marked is refused, with no score" with scenarios {
+  with_example(() => {
+    latin_1: List<u8> = [0xe9, 't', 0xe9]
+    write_file("old", latin_1)
+    write_file("blank", "\n...\n")
+    expect run_command("old answers") == refusal(`"old": it isn't UTF-8 text`)
+    expect run_command("- answers", input: latin_1)
+      == refusal("standard input: it isn't UTF-8 text")
+    expect run_command("text nowhere") == refusal(`"nowhere": no such file or folder`)
+    expect run_command("text blank") == refusal("the file of accepted answers has no words in it")
+    expect run_command("text answers --order -1")
+      == refusal("--order: must be from 0 to 1000000 (see --help)")
+    expect run_command("text answers --accent 0.125")
+      == refusal("--accent has to be a number with at most 2 decimal places (see --help)")
+  })
+}
