@@ -34,26 +34,24 @@ pub fn align(written: [Word], expected: [Word]) -> Pairing {
     if texts.likeness(pair).has_same_letters() { pairing.join_if_loose(pair) }
   }
 
-  texts.pair_misspellings(edit pairing, draft)
-
   places = places_in_answer(draft, written.size)
-  anywhere = expected.size
-  texts.pair_nearest(edit pairing, places, :same, anywhere)
-  texts.pair_nearest(edit pairing, places, :accents, anywhere)
+  texts.pair_misspellings(edit pairing, places, draft)
+  texts.pair_moves(edit pairing, places)
   texts.pair_replacements(edit pairing)
 
   // What's left may be both moved and misspelled. The further it went, the closer it has to look.
-  texts.pair_nearest(edit pairing, places, :close, anywhere)
-  texts.pair_nearest(edit pairing, places, :halfway, nearby)
+  texts.pair_nearest(edit pairing, places, :close, reach: expected.size)
+  texts.pair_nearest(edit pairing, places, :halfway, reach: nearby)
   pairing
 }
 
 // A learner who confuses "son" with "sont" often writes a word that the answer has somewhere else.
 // So the draft's look-alikes are settled before any moves are, unless a short move explains them.
-fn Texts.pair_misspellings(self, edit pairing: Pairing, draft: [Pair]) {
+fn Texts.pair_misspellings(self, edit pairing: Pairing, places: [Size], draft: [Pair]) {
   look_alikes = draft.filter(pair => @likeness(pair) is :close | :halfway)
   var if_all_kept = copy pairing
   for pair in look_alikes { if_all_kept.join_if_loose(pair) }
+  @pair_moves(edit if_all_kept, places)
 
   // A move is the better reading only if it makes no more mistakes: either look-alikes have changed
   // places with each other, or one of the two words has a twin that nothing else accounts for.
@@ -93,6 +91,12 @@ fn places_in_answer(draft: [Pair], written_size: Size) -> List<Size> {
 
   places.grow_to(written_size, reached)
   places
+}
+
+// Pairs loose words that have the same letters, however far apart they are.
+fn Texts.pair_moves(self, edit pairing: Pairing, places: [Size]) {
+  @pair_nearest(edit pairing, places, :same, reach: @expected.size)
+  @pair_nearest(edit pairing, places, :accents, reach: @expected.size)
 }
 
 // Pairs loose words that have the given likeness, in any order, starting with the shortest moves.

@@ -108,6 +108,12 @@ test "two misspellings aren't turned into a move, an omission and an extra word"
   expect mistakes("le chats et la chien", "les chats et le chien") == "spelling le, spelling la"
 }
 
+test "a misspelling stays one when its twin has moved from somewhere else" {
+  written = "à rivière où les bêtes venaient la boire. Son père est parti à le guerre"
+  answer = "à la rivière où les bêtes venaient boire. Son père est parti à la guerre"
+  expect mistakes(written, answer) == "order la, spelling le"
+}
+
 // Few words, so that they repeat, with every degree of likeness among them.
 table Sample | text: Str {
   a          | "a"
