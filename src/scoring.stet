@@ -30,10 +30,21 @@ pub fn Penalties.subtotal(self, marking: Marking, kind: Kind) -> Points {
 }
 
 pub fn Penalties.total(self, marking: Marking) -> Points {
+  claim result
+    == @spelling * marking.marks.count(mark => mark.is_charged_for(:spelling))
+      + @accent * marking.marks.count(mark => mark.is_charged_for(:accent))
+      + @order * marking.marks.count(mark => mark.is_charged_for(:order))
+      + @extra * marking.marks.count(mark => mark.is_charged_for(:extra))
+      + @omitted * marking.omitted.size
+  claim result >= 0
+
   Kind.all.sum(kind => @subtotal(marking, kind))
 }
 
 pub fn score(full_marks: Amount, lost: Points) -> Points {
+  claim result == max(full_marks - lost, 0)
+  claim if lost >= 0 { 0 <= result <= full_marks }
+
   if lost < full_marks { full_marks - lost } else { 0 }
 }
 
@@ -61,6 +72,20 @@ fn assess(written: [Word], answer: Answer, penalties: Penalties) -> Assessment {
 // Answers that cost the same are ranked by their number of mistakes, and then by their order in
 // the file. Returns none only if there are no answers.
 pub fn best_assessment(written: [Word], answers: [Answer], penalties: Penalties) -> Assessment? {
+  claim (result is none) == answers.is_empty()
+  claim if result is some(chosen) {
+    answers.has(chosen.answer)
+      and chosen.marking == mark_words(written, chosen.answer.words)
+      and chosen.lost == penalties.total(chosen.marking)
+  }
+
+  // No accepted answer would have cost the learner less.
+  claim if result is some(chosen) {
+    every answer in answers {
+      chosen.lost <= penalties.total(mark_words(written, answer.words))
+    }
+  }
+
   var best: Assessment? = none
   for answer in answers {
     candidate = assess(written, answer, penalties)

@@ -12,6 +12,14 @@ pub data Passage { words: List<Word>, ending: Text }
 
 pub fn read_passage(text: Str) -> Passage { split(unicode.nfd(text)) }
 
+// Texts that Unicode calls equivalent are read as the very same words, so nothing that comes later
+// can tell them apart.
+pub proof fn encoding_is_ignored(one: Str, other: Str) {
+  require unicode.nfd(one) == unicode.nfd(other)
+
+  claim read_passage(one) == read_passage(other)
+}
+
 fn split(decomposed: Str) -> Passage {
   chars = decomposed.char_list().filter(c => not is_invisible(c))
   var words = List<Word>(), before = "", word = ""
