@@ -1,6 +1,6 @@
 // Decides which word of the answer each written word stands for.
 import ./likeness { Likeness, likeness_of }
-import ./line_up { Pair, line_up }
+import ./line_up { Pair, line_up, runs_forward }
 import ./pairing { Pairing }
 import ./words { Word }
 
@@ -24,9 +24,27 @@ fn Texts.likeness(self, pair: Pair) -> Likeness {
   likeness_of(@written[pair.written], @expected[pair.expected])
 }
 
+spec fn Texts.fit(self, pairing: Pairing, places: [Size]) -> Bool {
+  pairing.expected_for.size == @written.size
+    and pairing.written_for.size == @expected.size
+    and places.size == @written.size
+    and every place in places { place <= @expected.size }
+}
+
+spec fn Texts.has_no_loose_twins(self, pairing: Pairing) -> Bool {
+  every i in 0..@written.size, j in 0..@expected.size {
+    if pairing.expected_for[i] is none and pairing.written_for[j] is none {
+      @written[i].letters != @expected[j].letters
+    }
+  }
+}
+
 // Each pass pairs words that the passes before it left loose, so the surest readings come first.
 // The teacher's penalties play no part: they price the mistakes, and don't decide what they are.
 pub fn align(written: [Word], expected: [Word]) -> Pairing {
+  claim result.expected_for.size == written.size and result.written_for.size == expected.size
+  claim Texts { written, expected }.has_no_loose_twins(result)
+
   texts = Texts { written, expected }
   draft = line_up(written.size, expected.size, pair => weight_of(texts.likeness(pair)))
   var pairing = Pairing.new(written.size, expected.size)
@@ -34,7 +52,7 @@ pub fn align(written: [Word], expected: [Word]) -> Pairing {
     if texts.likeness(pair).has_same_letters() { pairing.join_if_loose(pair) }
   }
 
-  places = places_in_answer(draft, written.size)
+  places = texts.places_in_answer(draft)
   texts.pair_misspellings(edit pairing, places, draft)
   texts.pair_moves(edit pairing, places)
   texts.pair_replacements(edit pairing)
@@ -48,6 +66,10 @@ pub fn align(written: [Word], expected: [Word]) -> Pairing {
 // A learner who confuses "son" with "sont" often writes a word that the answer has somewhere else.
 // So the draft's look-alikes are settled before any moves are, unless a short move explains them.
 fn Texts.pair_misspellings(self, edit pairing: Pairing, places: [Size], draft: [Pair]) {
+  proved require @fit(pairing, places)
+
+  claim pairing.builds_on(old pairing)
+
   look_alikes = draft.filter(pair => @likeness(pair) is :close | :halfway)
   var if_all_kept = copy pairing
   for pair in look_alikes { if_all_kept.join_if_loose(pair) }
@@ -81,28 +103,67 @@ fn positions_near(center: Size, size: Size) -> List<Int> {
 }
 
 // For each written word, the position in the answer that the draft has reached by then.
-fn places_in_answer(draft: [Pair], written_size: Size) -> List<Size> {
+fn Texts.places_in_answer(self, draft: [Pair]) -> List<Size> {
+  proved require runs_forward(draft)
+  proved require every pair in draft {
+    pair.written < @written.size and pair.expected < @expected.size
+  }
+
+  claim result.size == @written.size and every place in result { place <= @expected.size }
+
   var places = List<Size>(), reached: Size = 0
-  for pair in draft {
+  for at, pair in draft {
+    invariant places.size == if at == 0 { 0 } else { draft[at - 1].written + 1 }
+
     places.grow_to(pair.written, reached)
     places.push(pair.expected)
     reached = pair.expected + 1
   }
 
-  places.grow_to(written_size, reached)
+  places.grow_to(@written.size, reached)
   places
 }
 
 // Pairs loose words that have the same letters, however far apart they are.
 fn Texts.pair_moves(self, edit pairing: Pairing, places: [Size]) {
+  proved require @fit(pairing, places)
+
+  claim pairing.builds_on(old pairing) and @has_no_loose_twins(pairing)
+
   @pair_nearest(edit pairing, places, :same, reach: @expected.size)
   @pair_nearest(edit pairing, places, :accents, reach: @expected.size)
 }
 
+// The two words aren't a pair with this likeness that's still waiting to be made.
+spec fn Texts.is_settled(self, pairing: Pairing, i: Int, j: Int, wanted: Likeness) -> Bool {
+  pairing.expected_for[i] is not none
+    or pairing.written_for[j] is not none
+    or likeness_of(@written[i], @expected[j]) != wanted
+}
+
 // Pairs loose words that have the given likeness, in any order, starting with the shortest moves.
 fn Texts.pair_nearest(self, edit pairing: Pairing, places: [Size], wanted: Likeness, reach: Size) {
+  proved require @fit(pairing, places)
+
+  claim pairing.builds_on(old pairing)
+  claim every i in 0..@written.size, j in 0..@expected.size {
+    if (j - places[i]).abs() <= reach { @is_settled(pairing, i, j, wanted) }
+  }
+
   for distance in 0..reach + 1 {
+    invariant pairing.builds_on(old pairing)
+    invariant every i in 0..@written.size, j in 0..@expected.size {
+      if (j - places[i]).abs() < distance { @is_settled(pairing, i, j, wanted) }
+    }
+
     for written, place in places {
+      invariant pairing.builds_on(old pairing)
+      invariant every i in 0..@written.size, j in 0..@expected.size {
+        if (j - places[i]).abs() < distance + if i < written { 1 } else { 0 } {
+          @is_settled(pairing, i, j, wanted)
+        }
+      }
+
       @pair_if_alike(edit pairing, written, place + distance, wanted)
       @pair_if_alike(edit pairing, written, place - distance, wanted)
     }
@@ -123,6 +184,8 @@ fn Texts.pair_if_alike(
 
 // Pairs loose words that stand in the same place between their paired neighbors, however unlike.
 fn Texts.pair_replacements(self, edit pairing: Pairing) {
+  claim pairing.builds_on(old pairing)
+
   in_order = line_up(@written.size, @expected.size, pair => {
     if pairing.has(pair) { return weight_of(:same) }
     if pairing.are_loose(pair) { weight_of(@likeness(pair)) } else { 0 }

@@ -12,6 +12,8 @@ pub type Likeness =
 pub fn Likeness.has_same_letters(self) -> Bool { self is :same | :accents }
 
 pub fn likeness_of(one: Word, other: Word) -> Likeness {
+  claim result.has_same_letters() == (one.letters == other.letters)
+
   if one.letters == other.letters {
     return if one.spelling == other.spelling { :same } else { :accents }
   }

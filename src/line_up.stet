@@ -5,13 +5,29 @@ pub data Pair { written: Size, expected: Size }
 
 type Step = pair | skip_written | skip_expected
 
+pub spec fn runs_forward(pairs: [Pair]) -> Bool {
+  every later in 0..pairs.size, earlier in 0..later {
+    pairs[earlier].written < pairs[later].written
+      and pairs[earlier].expected < pairs[later].expected
+  }
+}
+
 // Returns the pairs with the greatest total weight among those that run forward in both sequences.
 // A weight of 0 forbids a pair. Where there's a choice, pairs come as early as they can, so that a
 // learner who stops halfway is lined up with the start of the answer.
 pub fn line_up(written_size: Size, expected_size: Size, weight: fn(Pair) -> u16) -> List<Pair> {
+  claim every pair in result {
+    pair.written < written_size and pair.expected < expected_size
+  }
+
+  claim runs_forward(result)
+
   steps = best_steps(written_size, expected_size, weight)
   var pairs = List<Pair>(), written = 0, expected = 0
   while written < written_size and expected < expected_size {
+    invariant every pair in pairs { pair.written < written and pair.expected < expected }
+    invariant runs_forward(pairs)
+
     match steps[written * expected_size + expected] {
       :pair => {
         pairs.push(Pair { written, expected })

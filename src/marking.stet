@@ -19,7 +19,51 @@ pub data Marking {
   omitted: List<Size>,  // The positions in the answer that no written word stands for.
 }
 
+spec fn stands_for(mark: Mark, position: Int) -> Bool {
+  mark is :paired(partner) and partner.expected == position
+}
+
 pub fn mark_words(written: [Word], expected: [Word]) -> Marking {
+  claim result.marks.size == written.size
+
+  // Each word of the answer is either omitted, once, or has just one written word standing for it.
+  claim every position in 0..expected.size {
+    result.omitted.has(position) == every mark in result.marks { not stands_for(mark, position) }
+  }
+
+  claim every at in 1..result.omitted.size { result.omitted[at - 1] < result.omitted[at] }
+  claim every position in result.omitted { position < expected.size }
+  claim every at, mark in result.marks {
+    if mark is :paired(partner) {
+      partner.expected < expected.size
+        and every other in 0..at { not stands_for(result.marks[other], partner.expected) }
+    }
+  }
+
+  // A word is never both extra in one place and omitted in another, even with other accents.
+  claim every at, mark in result.marks {
+    if mark is :extra {
+      every position in result.omitted { written[at].letters != expected[position].letters }
+    }
+  }
+
+  // A word is charged for its spelling or its accents exactly when they differ from its partner's.
+  claim every at, mark in result.marks {
+    if mark is :paired(partner) {
+      right = expected[partner.expected]
+      (partner.slip is none)
+          == (written[at].letters == right.letters and written[at].spelling == right.spelling)
+        and (partner.slip == :spelling) == (written[at].letters != right.letters)
+    }
+  }
+
+  // The words that aren't charged as moved really are in the answer's order.
+  claim every later in 0..written.size, earlier in 0..later {
+    if result.marks[earlier] is :paired(first) and result.marks[later] is :paired(second) {
+      first.is_moved or second.is_moved or first.expected < second.expected
+    }
+  }
+
   pairing = align(written, expected)
   in_order = pairing.in_order()
   var marks = List<Mark>()

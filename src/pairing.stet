@@ -5,6 +5,13 @@ pub type Pairing {
   pub readonly expected_for: List<Size?>,  // For each written word.
   pub readonly written_for: List<Size?>,   // For each word of the answer.
 }
+  // The two lists agree, so no word has two partners.
+  claim every written, partner in @expected_for {
+    if partner is some(at) { at < @written_for.size and @written_for[at] == written }
+  }
+  claim every expected, partner in @written_for {
+    if partner is some(at) { at < @expected_for.size and @expected_for[at] == expected }
+  }
 
 pub fn Pairing.new(written_size: Size, expected_size: Size) -> Pairing {
   Pairing {
@@ -19,8 +26,22 @@ pub fn Pairing.are_loose(self, pair: Pair) -> Bool {
   @expected_for[pair.written] is none and @written_for[pair.expected] is none
 }
 
+// It's for the same two texts as the earlier pairing, and no word has lost its partner since.
+pub spec fn Pairing.builds_on(self, earlier: Pairing) -> Bool {
+  @expected_for.size == earlier.expected_for.size
+    and @written_for.size == earlier.written_for.size
+    and (every at, partner in @expected_for {
+      if partner is none { earlier.expected_for[at] is none }
+    })
+    and (every at, partner in @written_for {
+      if partner is none { earlier.written_for[at] is none }
+    })
+}
+
 // Does nothing if either word already has a partner.
 pub fn Pairing.join_if_loose(edit self, pair: Pair) {
+  claim @builds_on(old self) and not @are_loose(pair)
+
   if not @are_loose(pair) { return }
   @expected_for[pair.written] = pair.expected
   @written_for[pair.expected] = pair.written
