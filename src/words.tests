@@ -67,3 +67,15 @@ test "the words and what's between them make up all that's visible" (text: Text)
 
   expect unicode.nfd(rebuilt) == unicode.nfd(visible)
 }
+
+test "every precomposed Latin letter is its base letter with an accent" {
+  for code in 0xc0..0x1f00 {
+    letter = "{Char.of(u32(code)) else panic("there are no surrogates in this range")}"
+    parts = unicode.nfd(letter)
+    if parts == letter or not parts[0].is_letter() { continue }
+    base = parts[..1]
+    expect letters(letter) == spellings(base)
+    expect spellings(letter) == spellings(parts)
+    if letter != "İ" { expect spellings(letter) != spellings(base) }
+  }
+}

@@ -1,0 +1,31 @@
+#!/bin/sh
+# Runs the built program, $PROGRAM, on a text far longer than any dictation. It starts in an empty
+# folder.
+set -eu
+
+expect_line() {
+  grep -qx -- "$1" report || { echo "expected the line '$1', but got:"; tail -12 report; exit 1; }
+}
+
+# The second answer has 3,000 words, and the first has one more that the learner did not write.
+words() { awk -v stem="$1" 'BEGIN { for (n = 2; n <= 3000; n++) printf "%s%d ", stem, n }'; }
+{
+  echo "début $(words été) fin"
+  echo "début $(words été)"
+} > answers
+
+# The learner's keyboard uses combining accents, and the first word has moved to the very end.
+acute=$(printf '\314\201')
+echo "$(words "e${acute}te${acute}") de${acute}but" > text
+
+"$PROGRAM" text answers --order 3 > report
+expect_line 'Marked against the answer on line 2, the best of 2.'
+expect_line '1  order  "début" belongs at the start'
+expect_line 'Score: 17 / 20'
+
+# The same text from a pipe gets the same report.
+cat text | "$PROGRAM" - answers --order 3 | cmp - report
+
+code=0
+"$PROGRAM" missing answers > report 2> /dev/null || code=$?
+[ "$code" = 2 ] && [ ! -s report ] || { echo "a missing file gave exit code $code"; exit 1; }
