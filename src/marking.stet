@@ -1,6 +1,7 @@
 // Sorts the differences between a learner's words and one answer into kinds of mistake.
 import ./alignment { align }
 import ./line_up { Pair }
+import ./pairing { Pairing }
 import ./words { Word }
 
 pub type Kind = spelling | accent | omitted | extra | order
@@ -65,25 +66,30 @@ pub fn mark_words(written: [Word], expected: [Word]) -> Marking {
   }
 
   pairing = align(written, expected)
+  Marking { marks: marks_for(written, expected, pairing), omitted: pairing.loose_expected() }
+}
+
+fn marks_for(written: [Word], expected: [Word], pairing: Pairing) -> List<Mark> {
+  claim result.size == written.size
+  claim every at, mark in result {
+    match mark {
+      :extra => pairing.expected_for[at] is none
+      :paired(partner) => pairing.expected_for[at] == partner.expected
+        and partner.slip == slip_in(written[at], expected[partner.expected])
+        and partner.is_moved
+          != pairing.in_order().has(Pair { written: at, expected: partner.expected })
+    }
+  }
+
   in_order = pairing.in_order()
-  var marks = List<Mark>()
-  for at, word in written {
-    marks.push(match pairing.expected_for[at] {
-      none => :extra
-      some(position) => :paired(Partner {
-        expected: position,
-        slip: slip_in(word, expected[position]),
-        is_moved: not in_order.has(Pair { written: at, expected: position }),
-      })
+  List.filled_by(written.size, at => {
+    position = pairing.expected_for[at] else return Mark.extra
+    :paired(Partner {
+      expected: position,
+      slip: slip_in(written[at], expected[position]),
+      is_moved: not in_order.has(Pair { written: at, expected: position }),
     })
-  }
-
-  var omitted = List<Size>()
-  for at, partner in pairing.written_for {
-    if partner is none { omitted.push(at) }
-  }
-
-  Marking { marks, omitted }
+  })
 }
 
 // A word with wrong letters is one misspelling, whatever its accents are.

@@ -1,5 +1,5 @@
 // Which written word stands for which word of the answer. A word with no partner is called loose.
-import ./line_up { Pair, line_up }
+import ./line_up { Pair, line_up, runs_forward }
 
 pub type Pairing {
   pub readonly expected_for: List<Size?>,  // For each written word.
@@ -47,7 +47,23 @@ pub fn Pairing.join_if_loose(edit self, pair: Pair) {
   @written_for[pair.expected] = pair.written
 }
 
+// The positions in the answer that have no partner.
+pub fn Pairing.loose_expected(self) -> List<Size> {
+  claim every at, partner in @written_for { result.has(at) == (partner is none) }
+  claim every at in result { at < @written_for.size }
+  claim every at in 1..result.size { result[at - 1] < result[at] }
+
+  var loose = List<Size>()
+  for at, partner in @written_for {
+    if partner is none { loose.push(at) }
+  }
+
+  loose
+}
+
 // As many of the pairs as possible that are in the same order on both sides. The rest have moved.
 pub fn Pairing.in_order(self) -> List<Pair> {
+  claim runs_forward(result)
+
   line_up(@expected_for.size, @written_for.size, pair => if @has(pair) { 1 } else { 0 })
 }
