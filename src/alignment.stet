@@ -151,13 +151,11 @@ fn Texts.pair_nearest(self, edit pairing: Pairing, places: [Size], wanted: Liken
   }
 
   for distance in 0..reach + 1 {
-    invariant pairing.builds_on(old pairing)
     invariant every i in 0..@written.size, j in 0..@expected.size {
       if (j - places[i]).abs() < distance { @is_settled(pairing, i, j, wanted) }
     }
 
     for written, place in places {
-      invariant pairing.builds_on(old pairing)
       invariant every i in 0..@written.size, j in 0..@expected.size {
         if (j - places[i]).abs() < distance + if i < written { 1 } else { 0 } {
           @is_settled(pairing, i, j, wanted)

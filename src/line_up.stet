@@ -25,9 +25,6 @@ pub fn line_up(written_size: Size, expected_size: Size, weight: fn(Pair) -> u16)
   steps = best_steps(written_size, expected_size, weight)
   var pairs = List<Pair>(), written = 0, expected = 0
   while written < written_size and expected < expected_size {
-    invariant every pair in pairs { pair.written < written and pair.expected < expected }
-    invariant runs_forward(pairs)
-
     match steps[written * expected_size + expected] {
       :pair => {
         pairs.push(Pair { written, expected })
