@@ -167,3 +167,17 @@ test "no word is both omitted and extra" (written: List<Sample>, answer: List<Sa
     }
   }
 }
+
+// No two of these look alike.
+type Distinct = un | chat | dort | ici
+
+test "the right words in any order cost nothing but order" (drawn: List<(Distinct, u8)>) {
+  answer = drawn.map(((word, _)) => word.name).join(" ")
+  shuffled = drawn.sorted_by(((_, rank)) => rank).map(((word, _)) => word.name).join(" ")
+  marking = mark_words(read_passage(shuffled).words, read_passage(answer).words)
+  for kind in Kind.all {
+    if kind != :order { expect marking.count(kind) == 0 }
+  }
+
+  expect (marking.count(:order) == 0) == (shuffled == answer)
+}
