@@ -99,6 +99,18 @@ fn slip_in(written: Word, expected: Word) -> Slip? {
 }
 
 pub fn Mark.is_charged_for(self, kind: Kind) -> Bool {
+  // The claims on the penalties count with this function, so it needs its own.
+  claim if kind == :spelling {
+    result == (self is :paired(partner) and partner.slip == :spelling)
+  }
+
+  claim if kind == :accent {
+    result == (self is :paired(partner) and partner.slip == :accent)
+  }
+
+  claim if kind == :order { result == (self is :paired(partner) and partner.is_moved) }
+  claim if kind == :extra { result == (self is :extra) }
+
   :paired(partner) = self else return kind == :extra
   match kind {
     :spelling => partner.slip == :spelling
