@@ -18,3 +18,19 @@
 4. Each word that I wrote, and each word of the answer, is accounted for exactly once.
 5. If I write an accepted answer, I get full marks.
 6. I lose exactly the teacher's penalties for the mistakes that I'm shown, and never go below zero.
+
+## Other rules
+- The penalties choose among the answers, but never change how words are lined up against one.
+- Answers that cost the same are ranked by fewest mistakes, and then by their order in the file.
+- A line of the answers file with no words is skipped, and a file with no answers is refused. An
+  empty learner's text is marked, with every word omitted.
+- Each word of a moved phrase pays an order penalty. Where either of two phrases could be said to
+  have moved, the shorter one has.
+- A misspelled word counts as moved if fewer than half of its letters are wrong, or if half are and
+  it's within 10 words of its place. Otherwise it's one extra word and one omitted word.
+- A word that's split in two, or two that are run together, is a misspelling plus an extra or an
+  omitted word.
+- Numbers are words, so "2" for "deux" is a misspelling unless an answer accepts it.
+- The strokes of ø, ł, đ and ħ, and the missing dot of ı, count as accents. ß isn't ss, and æ isn't ae.
+- ş and ţ are the same as ș and ț. I and İ are both read as capitals of i, even in Turkish.
+- Invisible characters, such as soft hyphens and byte-order marks, are ignored.
