@@ -151,6 +151,7 @@ fn Texts.pair_nearest(self, edit pairing: Pairing, places: [Size], wanted: Liken
   }
 
   for distance in 0..reach + 1 {
+    // Every shorter move has been tried, and a word never loses its partner.
     invariant every i in 0..@written.size, j in 0..@expected.size {
       if (j - places[i]).abs() < distance { @is_settled(pairing, i, j, wanted) }
     }
