@@ -70,6 +70,16 @@ test "a perfect text gets full marks, whichever file has the combining accents" 
   })
 }
 
+test "a Catalan l·l is one word, whichever file has it as one character" with scenarios {
+  with_example(() => {
+    (answer, text) = each(("co\u{140}lecció", "col·lecció"), ("col·lecció", "co\u{140}lecció"))
+    write_file("answers", answer)
+    expect run_command("- answers", input: text).stdout
+      == "Marked against the answer on line 1.\n\ncol·lecció\n\nNo mistakes.\n\nScore: 20 / 20\n"
+    expect run_command("- answers", input: "collecció").stdout.ends_with("\nScore: 19 / 20\n")
+  })
+}
+
 test "the report says when another script is left out" with scenarios {
   with_example(() => {
     write_file("answers", "καλημέρα")

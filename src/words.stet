@@ -21,10 +21,11 @@ pub proof fn encoding_is_ignored(one: Str, other: Str) {
 }
 
 fn split(decomposed: Str) -> Passage {
-  chars = decomposed.char_list().filter(c => not is_invisible(c))
+  chars = with_punctuation_apart(decomposed).char_list().filter(c => not is_invisible(c))
   var words = List<Word>(), before = "", word = ""
   for at, c in chars {
-    if continues_word(c, is_open: not word.is_empty(), next: chars.get(at + 1)) {
+    previous = if word.is_empty() { none } else { chars.get(at - 1) }
+    if continues_word(c, previous, next: chars.get(at + 1)) {
       word.push_char(c)
       continue
     }
@@ -41,21 +42,40 @@ fn split(decomposed: Str) -> Passage {
   Passage { words, ending: before }
 }
 
-// An apostrophe belongs to a word only between two of its letters. Elsewhere it's a quotation mark.
-fn continues_word(c: Char, is_open: Bool, next: Char?) -> Bool {
-  if is_apostrophe(c) {
-    return is_open and next is some(following) and starts_word(following)
-  }
-
-  starts_word(c) or (is_open and is_mark(c))
+// These letters have punctuation inside them, which has a say in where a word ends. So they're
+// taken apart before the text is split, and other letters only afterward.
+fn with_punctuation_apart(text: Str) -> Text {
+  text.replace("ŀ", "l·").replace("Ŀ", "L·").replace("ŉ", "ʼn")
 }
 
+// `previous` is the last character of the word so far, or none between words.
+fn continues_word(c: Char, previous: Char?, next: Char?) -> Bool {
+  last = previous else return starts_word(c)
+
+  // An apostrophe belongs to a word only between two of its letters. Elsewhere it's a quotation
+  // mark.
+  if is_apostrophe(c) { return next is some(following) and starts_word(following) }
+
+  // Catalan's l·l is inside a word. Any other middle dot separates words, as a hyphen does.
+  if is_middle_dot(c) {
+    return next is some(following)
+      and spelling_of("{last}").last() == 'l'
+      and spelling_of("{following}").first() == 'l'
+  }
+
+  starts_word(c) or is_mark(c)
+}
+
+// Roman numerals such as Ⅳ are Latin, though Unicode calls them neither letters nor digits.
 fn starts_word(c: Char) -> Bool {
-  (unicode.is_letter(c) or unicode.is_digit(c)) and not is_apostrophe(c)
+  (unicode.is_letter(c) or unicode.is_digit(c) or is_latin(c)) and not is_apostrophe(c)
 }
 
 // Keyboards and phones put any of these where an apostrophe is meant.
 fn is_apostrophe(c: Char) -> Bool { c is '\'' | '’' | '‘' | 'ʼ' | '´' | '`' | '′' | '＇' }
+
+// And any of these where a middle dot is meant.
+fn is_middle_dot(c: Char) -> Bool { c is '·' | '•' | '‧' | '∙' | '⋅' }
 
 fn is_mark(c: Char) -> Bool {
   unicode.category(c) is :nonspacing_mark | :spacing_mark | :enclosing_mark
@@ -75,7 +95,7 @@ fn spelling_of(typed: Str) -> List<Char> {
   // Apostrophes go first, because NFKD would turn ´ into a space and an accent.
   var plain = ""
   for c in typed.chars {
-    plain.push_char(if is_apostrophe(c) { '\'' } else { c })
+    plain.push_char(if is_apostrophe(c) { '\'' } else if is_middle_dot(c) { '·' } else { c })
   }
 
   // NFKD takes apart ligatures such as ﬁ and ĳ, and narrows full-width letters.

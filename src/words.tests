@@ -12,6 +12,11 @@ test "an apostrophe is part of a word only between letters" {
   expect shown("'l’école' isn't the dogs' ''x") == ["l’école", "isn't", "the", "dogs", "x"]
 }
 
+test "a middle dot is part of a word only between two l's" {
+  expect shown("col·lecció COL·LEGI étudiant·e sol· ·la mil·e")
+    == ["col·lecció", "COL·LEGI", "étudiant", "e", "sol", "la", "mil", "e"]
+}
+
 test "capitals don't count" {
   expect spellings("ÉTÉ Œuf İzmir STRAẞE") == spellings("été œuf izmir straße")
 }
@@ -27,6 +32,12 @@ test "the ways to encode a letter are spelled alike" {
     ("ijs", "ĳs"),
     ("été", "ｅ\u{301}ｔé"),
     ("cœur", "coeur"),
+    ("col·lecció", "coŀlecció"),
+    ("col·lecció", "COĿLECCIÓ"),
+    ("col·lecció", "col•lecció"),
+    ("col·lecció", "coｌ·ｌecció"),
+    ("'n", "ŉ"),
+    ("XIV", "ⅩⅣ"),
     ("științe", "ştiinţe"),
     ("naïf", "naı\u{308}f"),
     ("l'eau", "l’eau"),
@@ -62,7 +73,9 @@ test "the words and what's between them make up all that's visible" (text: Text)
   rebuilt = passage.words.map(word => word.before + word.shown).join("") + passage.ending
   var visible = ""
   for c in text.chars {
-    if not unicode.is_default_ignorable(c) { visible.push_char(c) }
+    if not unicode.is_default_ignorable(c) {
+      visible.add(if c is 'ŀ' | 'Ŀ' | 'ŉ' { unicode.nfkd("{c}") } else { "{c}" })
+    }
   }
 
   expect unicode.nfd(rebuilt) == unicode.nfd(visible)
@@ -77,5 +90,18 @@ test "every precomposed Latin letter is its base letter with an accent" {
     expect letters(letter) == spellings(base)
     expect spellings(letter) == spellings(parts)
     if letter != "İ" { expect spellings(letter) != spellings(base) }
+  }
+}
+
+test "every Latin letter is read as the plain characters that Unicode says it stands for" {
+  for code in 0x80..0x20000 {
+    c = Char.of(u32(code)) else continue
+    if unicode.script(c) is not :latin { continue }
+    plain = unicode.nfkd("{c}")
+    for before in ["", "a", "l", "l·", "l'"] {
+      for after in ["", "a", "l", "·l", "'s", "\u{301}"] {
+        expect spellings("{before}{c}{after}") == spellings("{before}{plain}{after}")
+      }
+    }
   }
 }
