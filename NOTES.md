@@ -33,6 +33,7 @@
 - Numbers are words, so "2" for "deux" is a misspelling unless an answer accepts it.
 - The strokes of ø, ł, đ and ħ, and the missing dot of ı, count as accents. ß isn't ss, and æ isn't ae.
 - ş and ţ are the same as ș and ț. I and İ are both read as capitals of i, even in Turkish.
+  A combining dot on an i or an ı makes a plain i.
 - Catalan's l·l is part of one word, whether it's typed with ŀ, a middle dot or a look-alike such as •.
   Leaving the dot out is a misspelling, and a full stop or a hyphen in its place splits the word. A
   middle dot anywhere else separates words.

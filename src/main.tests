@@ -1,5 +1,6 @@
 // These tests run the real main on a simulated machine.
 import server/scenarios { CommandResult, run_command, write_file }
+import ./keyboards { Keystroke, on_first_keyboard, on_second_keyboard }
 
 const example_text: [u8] = embed "../examples/learner.txt"
 const example_answers: [u8] = embed "../examples/answers.txt"
@@ -67,6 +68,26 @@ test "a perfect text gets full marks, whichever file has the combining accents" 
     write_file("answers", answer)
     expect run_command("- answers", input: text).stdout
       == "Marked against the answer on line 1.\n\nÉté\n\nNo mistakes.\n\nScore: 20 / 20\n"
+  })
+}
+
+// The report from the tally on, which quotes neither text.
+fn verdict(answers: Str, text: Str) -> Text {
+  write_file("answers", answers)
+  report = run_command("- answers --out-of 1000", input: text).stdout
+  (_, tally) = report.cut_text("\nMistake ")
+  (_, score) = report.cut_text("\nScore: ")
+  tally else score else panic("there's no score")
+}
+
+test "no keyboard changes the tally or the score" (text: List<Keystroke>, answer: List<Keystroke>)
+    with scenarios {
+  // The last word keeps the answer from being empty.
+  texts = [on_first_keyboard(text), on_second_keyboard(text)].map(it => "{it} fin")
+  answers = [on_first_keyboard(answer), on_second_keyboard(answer)].map(it => "{it} fin")
+  with_example(() => {
+    expect verdict(answers[0], texts[0]) == verdict(answers[1], texts[1])
+    expect verdict(answers[0], answers[1]) == "1000 / 1000\n"
   })
 }
 

@@ -111,18 +111,18 @@ const cedilla: Char = '\u{327}'
 // Handles the letters that keyboards encode in several ways, but that Unicode doesn't call equal.
 fn push_usual_form(edit spelling: List<Char>, c: Char) {
   previous = spelling.last()
+
+  // An accent takes the place of an i's dot, so some programs put it on a dotless ı.
+  if is_mark(c) and previous == 'ı' { spelling[spelling.size - 1] = 'i' }
+
   if c == 'œ' {
     // Most French keyboards have no key for it.
     spelling.extend(['o', 'e'])
   } else if c == comma_below and previous is some('s' | 't') {
     // Older Romanian keyboards type ş and ţ for ș and ț.
     spelling.push(cedilla)
-  } else if is_mark(c) and previous == 'ı' {
-    // An accent takes the place of an i's dot, so some programs put it on a dotless ı.
-    spelling[spelling.size - 1] = 'i'
-    spelling.push(c)
-  } else if not (c == dot_above and previous == 'i') {
-    // The dot that's skipped comes from İ, whose lower case is a plain i.
+  } else if not (c == dot_above and spelling.last_where(letter => not is_mark(letter)) == 'i') {
+    // An i has its dot already. The one that's skipped comes from İ, or from Lithuanian's į̇́.
     spelling.push(c)
   }
 }

@@ -1,3 +1,5 @@
+import ./keyboards { Keystroke, Piece, on_first_keyboard, on_second_keyboard }
+
 fn shown(text: Str) -> List<Text> { read_passage(text).words.map(word => word.shown) }
 fn spellings(text: Str) -> List<List<Char>> { read_passage(text).words.map(word => word.spelling) }
 fn letters(text: Str) -> List<List<Char>> { read_passage(text).words.map(word => word.letters) }
@@ -40,6 +42,8 @@ test "the ways to encode a letter are spelled alike" {
     ("XIV", "ⅩⅣ"),
     ("științe", "ştiinţe"),
     ("naïf", "naı\u{308}f"),
+    ("il", "ı\u{307}l"),
+    ("į\u{301}", "į\u{307}\u{301}"),
     ("l'eau", "l’eau"),
     ("l'eau", "lʼeau"),
     ("l'eau", "l´eau"),
@@ -47,6 +51,23 @@ test "the ways to encode a letter are spelled alike" {
   )
   expect spellings(one).size == 1
   expect spellings(one) == spellings(other)
+}
+
+test "a text is spelled alike on any two keyboards" (keys: List<Keystroke>) {
+  expect spellings(on_first_keyboard(keys)) == spellings(on_second_keyboard(keys))
+}
+
+test "each way to type a piece is spelled alike between any two neighbors" {
+  for piece in Piece.all {
+    ways = piece.all_ways()
+    for left in Piece.all {
+      for right in Piece.all {
+        (before, after) = (left.all_ways()[0], right.all_ways()[0])
+        usual = spellings("l{before}{ways[0]}{after}l")
+        for way in ways[1..] { expect spellings("l{before}{way}{after}l") == usual }
+      }
+    }
+  }
 }
 
 test "an accent changes the spelling, but not the letters" {
