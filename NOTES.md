@@ -26,6 +26,7 @@
   empty learner's text is marked, with every word omitted.
 - Each word of a moved phrase pays an order penalty. Where either of two phrases could be said to
   have moved, the shorter one has.
+- Where the answer repeats a word, a written word stands for another copy of it if that saves a move.
 - A misspelled word counts as moved if fewer than half of its letters are wrong, or if half are and
   it's within 10 words of its place. Otherwise it's one extra word and one omitted word.
 - A word that's split in two, or two that are run together, is a misspelling plus an extra or an

@@ -55,11 +55,9 @@ pub fn align(written: [Word], expected: [Word]) -> Pairing {
   places = texts.places_in_answer(draft)
   texts.pair_misspellings(edit pairing, places, draft)
   texts.pair_moves(edit pairing, places)
+  texts.redraft(edit pairing, places)
   texts.pair_replacements(edit pairing)
-
-  // What's left may be both moved and misspelled. The further it went, the closer it has to look.
-  texts.pair_nearest(edit pairing, places, :close, reach: expected.size)
-  texts.pair_nearest(edit pairing, places, :halfway, reach: nearby)
+  texts.pair_moved_misspellings(edit pairing, places)
   pairing
 }
 
@@ -132,6 +130,41 @@ fn Texts.pair_moves(self, edit pairing: Pairing, places: [Size]) {
 
   @pair_nearest(edit pairing, places, :same, reach: @expected.size)
   @pair_nearest(edit pairing, places, :accents, reach: @expected.size)
+}
+
+// The further that a misspelled word has moved, the closer it has to look.
+fn Texts.pair_moved_misspellings(self, edit pairing: Pairing, places: [Size]) {
+  proved require @fit(pairing, places)
+
+  claim pairing.builds_on(old pairing)
+
+  @pair_nearest(edit pairing, places, :close, reach: @expected.size)
+  @pair_nearest(edit pairing, places, :halfway, reach: nearby)
+}
+
+// The draft favors words that are right. So it may leave a moved word in place, or give it the
+// wrong copy of a repeated word, and the misspellings around it then seem to have moved. If more
+// words stay in order when they all count alike, this starts again from those.
+fn Texts.redraft(self, edit pairing: Pairing, places: [Size]) {
+  proved require @fit(pairing, places) and @has_no_loose_twins(pairing)
+
+  claim @fit(pairing, places) and @has_no_loose_twins(pairing)
+
+  var meant = copy pairing
+  @pair_moved_misspellings(edit meant, places)
+  in_order = line_up(@written.size, @expected.size, pair => @weight_as_copy(meant, pair))
+  if in_order.size <= pairing.in_order().size { return }
+
+  pairing = Pairing.new(@written.size, @expected.size)
+  for pair in in_order { pairing.join_if_loose(pair) }
+  @pair_moves(edit pairing, places)
+}
+
+// Any copy of a word's partner will do. The partner itself weighs a little more, to break ties.
+fn Texts.weight_as_copy(self, pairing: Pairing, pair: Pair) -> u16 {
+  partner = pairing.expected_for[pair.written] else return 0
+  if partner == pair.expected { return 1001 }
+  if @expected[partner].is_same_as(@expected[pair.expected]) { 1000 } else { 0 }
 }
 
 // The two words aren't a pair with this likeness that's still waiting to be made.

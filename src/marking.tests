@@ -114,6 +114,20 @@ test "a misspelling stays one when its twin has moved from somewhere else" {
   expect mistakes(written, answer) == "order la, spelling le"
 }
 
+test "a misspelled copy of the moved word doesn't make the move count twice" {
+  expect mistakes("le mur lon du dus jardin", "le long du mur du jardin")
+    == "order mur, spelling lon, spelling dus"
+  expect mistakes("porte les chiens dé là ferm la sont", "la porte les chiens de la ferme sont")
+    == "accent dé, accent là, spelling ferm, order la"
+}
+
+test "a move doesn't push misspellings out of their places" {
+  expect mistakes("de verres de bouteile", "verre de bouteille de")
+    == "order de, spelling verres, spelling bouteile"
+  expect mistakes("chats noirs ici o", "ici chat noir eau")
+    == "spelling chats, spelling noirs, order ici, spelling o"
+}
+
 // Few words, so that they repeat, with every degree of likeness among them.
 table Sample | text: Str {
   a          | "a"

@@ -148,6 +148,11 @@ table base_letter(c: Char) -> Char {
   else => c
 }
 
+// Capitals and punctuation aside, there's no difference between the two.
+pub fn Word.is_same_as(self, other: Word) -> Bool {
+  @letters == other.letters and @spelling == other.spelling
+}
+
 pub fn Word.has_other_script(self) -> Bool {
   @letters.any(c => unicode.is_letter(c) and not is_latin(c))
 }
