@@ -196,6 +196,7 @@ fn Texts.pair_nearest(self, edit pairing: Pairing, places: [Size], wanted: Liken
         }
       }
 
+      if pairing.expected_for[written] is not none { continue }  // Nearly all have a partner.
       @pair_if_alike(edit pairing, written, place + distance, wanted)
       @pair_if_alike(edit pairing, written, place - distance, wanted)
     }

@@ -29,21 +29,24 @@ pub fn likeness_of(one: Word, other: Word) -> Likeness {
 // The fewest letters to add, drop, replace or swap with a neighbor, to turn one word into the
 // other. No letter is edited twice.
 fn edit_distance(one: [Char], other: [Char]) -> Int {
-  // Each row holds the distances from one prefix of `one` to all the prefixes of `other`.
-  var row = List.filled_by(other.size + 1, length => Int(length))
-  var above = List.filled(other.size + 1, 0), two_above = List.filled(other.size + 1, 0)
+  // Each row holds the distances from one prefix of `one` to all the prefixes of `other`. The last
+  // three share a list, since this runs for every two words and allocating is much of its cost.
+  width = other.size + 1
+  var rows = List.filled_by(3 * width, length => Int(length))
+  var row = 0, above = width, two_above = 2 * width  // Where each begins.
   for i, letter in one {
-    swap(edit two_above, edit above)
-    swap(edit above, edit row)
-    row[0] = i + 1
+    (row, above, two_above) = (two_above, row, above)
+    rows[row] = i + 1
     for j, other_letter in other {
-      replaced = above[j] + if letter == other_letter { 0 } else { 1 }
-      row[j + 1] = min(replaced, min(above[j + 1], row[j]) + 1)
+      replaced = rows[above + j] + if letter == other_letter { 0 } else { 1 }
+      var edits = min(replaced, min(rows[above + j + 1], rows[row + j]) + 1)
       if i > 0 and j > 0 and letter == other[j - 1] and one[i - 1] == other_letter {
-        row[j + 1] = min(row[j + 1], two_above[j - 1] + 1)
+        edits = min(edits, rows[two_above + j - 1] + 1)
       }
+
+      rows[row + j + 1] = edits
     }
   }
 
-  row[other.size]
+  rows[row + other.size]
 }
