@@ -2,9 +2,8 @@
 import cli
 import io
 import system
-import ./report { report }
-import ./scoring { Amount, Penalties, best_assessment, read_answers }
-import ./words { read_passage }
+import ./report { mark_dictation }
+import ./scoring { Amount, Penalties }
 
 // Marks the dictation in TEXT (or - for standard input) against ANSWERS, a file with one accepted
 // answer on each line. Capitals and punctuation don't count. Accents are handled for Latin letters,
@@ -50,15 +49,27 @@ fn read_text(path: Path?) -> Text {
 fn refuse(message: Str) -> u8 { io.report(2, "dictation: {system.unquoted_line(message)}") }
 
 fn main() -> u8 {
-  options = cli.read<Options>("dictation") catch e { return cli.report(e) }
-  answers = read_answers(read_text(options.answers.path())) catch e { return refuse(e.message) }
-  written = read_passage(read_text(options.text.path())) catch e { return refuse(e.message) }
+  // What's printed is the report on the two files and the options that the command line gives.
+  claim before io.write_stdout(printed) {
+    any cli.read<Options>(_, _, _, _, _) returned options {
+      any read_text(answers_path) returned answers {
+        any read_text(text_path) returned text {
+          answers_path == options.answers.path()
+            and text_path == options.text.path()
+            and mark_dictation(text, answers, options.penalties(), options.out_of) is some(report)
+            and printed == report.bytes
+        }
+      }
+    }
+  }
 
-  penalties = options.penalties()
-  best = best_assessment(written.words, answers, penalties)
+  options = cli.read<Options>("dictation") catch e { return cli.report(e) }
+  answers = read_text(options.answers.path()) catch e { return refuse(e.message) }
+  text = read_text(options.text.path()) catch e { return refuse(e.message) }
+  report = mark_dictation(text, answers, options.penalties(), options.out_of)
     else return refuse("the file of accepted answers has no words in it")
 
-  io.write_stdout(report(written, best, answers.size, penalties, options.out_of)) catch e {
+  io.write_stdout(report) catch e {
     return io.report(3, "dictation: the report is incomplete: {e}")
   }
 

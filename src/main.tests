@@ -1,4 +1,5 @@
 // These tests run the real main on a simulated machine.
+import unicode
 import server/scenarios { CommandResult, run_command, write_file }
 import ./keyboards { Keystroke, on_first_keyboard, on_second_keyboard }
 
@@ -88,6 +89,19 @@ test "no keyboard changes the tally or the score" (text: List<Keystroke>, answer
   with_example(() => {
     expect verdict(answers[0], texts[0]) == verdict(answers[1], texts[1])
     expect verdict(answers[0], answers[1]) == "1000 / 1000\n"
+  })
+}
+
+test "the report is the same for composed and decomposed files" (
+  text: List<Keystroke>,
+  answers: List<Keystroke>,
+) with scenarios {
+  (written, accepted) = (on_first_keyboard(text), "{on_first_keyboard(answers)}\nété")
+  with_example(() => {
+    write_file("answers", unicode.nfc(accepted))
+    one = run_command("- answers", input: unicode.nfd(written))
+    write_file("answers", unicode.nfd(accepted))
+    expect one.exit_code == 0 and run_command("- answers", input: unicode.nfc(written)) == one
   })
 }
 

@@ -2,10 +2,41 @@
 import unicode
 import ./marked_copy { Correction, MarkedCopy }
 import ./marking { Kind }
-import ./scoring { Amount, Assessment, Penalties, Points, score }
-import ./words { Passage }
+import ./scoring { Amount, Assessment, Penalties, Points, best_assessment, read_answers, score }
+import ./words { Passage, read_passage }
 
-pub fn report(
+// All that the command prints, given what its two files hold. It's none if there are no answers.
+pub fn mark_dictation(
+  text: Str,
+  answers_file: Str,
+  penalties: Penalties,
+  full_marks: Amount,
+) -> Text? {
+  claim (result is none) == read_answers(answers_file).is_empty()
+
+  written = read_passage(text)
+  answers = read_answers(answers_file)
+  best = try best_assessment(written.words, answers, penalties)
+  report(written, best, answers.size, penalties, full_marks)
+}
+
+// However either file's accents are stored, the report is the same, down to its score.
+pub proof fn encoding_never_shows(
+  text: Str,
+  same_text: Str,
+  answers: Str,
+  same_answers: Str,
+  penalties: Penalties,
+  full_marks: Amount,
+) {
+  require unicode.nfd(text) == unicode.nfd(same_text)
+  require unicode.nfd(answers) == unicode.nfd(same_answers)
+
+  claim mark_dictation(text, answers, penalties, full_marks)
+    == mark_dictation(same_text, same_answers, penalties, full_marks)
+}
+
+fn report(
   written: Passage,
   best: Assessment,
   answer_count: Size,

@@ -1,4 +1,5 @@
 // Prices the mistakes, and chooses the accepted answer that costs the learner least.
+import unicode
 import ./marking { Kind, Marking, mark_words }
 import ./words { Word, read_passage }
 
@@ -50,10 +51,13 @@ pub fn score(full_marks: Amount, lost: Points) -> Points {
 
 pub data Answer { line_number: Int, words: List<Word> }
 
+// The file is decomposed before it's split into lines, so that nothing depends on its encoding.
+pub fn read_answers(text: Str) -> List<Answer> { answers_in(unicode.nfd(text)) }
+
 // Each line that has a word on it is one accepted answer.
-pub fn read_answers(text: Str) -> List<Answer> {
+fn answers_in(decomposed: Str) -> List<Answer> {
   var answers = List<Answer>()
-  for index, line in text.lines() {
+  for index, line in decomposed.lines() {
     words = read_passage(line).words
     if not words.is_empty() { answers.push(Answer { line_number: index + 1, words }) }
   }
