@@ -10,9 +10,23 @@ pub data Correction { number: Size, kind: Kind, advice: Text }
 pub data MarkedCopy { text: Text, corrections: List<Correction> }
 
 pub fn MarkedCopy.new(written: Passage, expected: [Word], marking: Marking) -> MarkedCopy {
+  // There's one correction for each mistake that's charged, and no other.
+  claim if marking.marks.size == written.words.size {
+    every kind: Kind { result.count(kind) == marking.count(kind) }
+  }
+
   var marked = MarkedCopy { text: "", corrections: [] }
   var unshown = marking.omitted[..]
   for at, word in written.words {
+    invariant unshown.size <= marking.omitted.size
+    invariant marked.count(:omitted) + unshown.size == marking.omitted.size
+    invariant at <= marking.marks.size
+    invariant every kind: Kind {
+      if kind != :omitted {
+        marked.count(kind) == marking.marks[..at].count(mark => mark.is_charged_for(kind))
+      }
+    }
+
     mark = marking.marks[at]
     due = if mark is :paired(partner) and not partner.is_moved {
       unshown.partition_point(position => position < partner.expected)
@@ -23,26 +37,51 @@ pub fn MarkedCopy.new(written: Passage, expected: [Word], marking: Marking) -> M
     // The omissions go ahead of the learner's punctuation, up to where the answer has its own.
     attached = unshown[..due].find_where(position => not expected[position].before.is_blank())
     split = if at == 0 { 0 } else { attached else due }
-    for position in unshown[..split] { marked.add_omission(" ", expected[position], "") }
+    marked.add_omissions(unshown[..split], expected, before: " ", after: "")
     marked.text.add(word.before)
-    for position in unshown[split..due] { marked.add_omission("", expected[position], " ") }
+    marked.add_omissions(unshown[split..due], expected, before: "", after: " ")
     unshown = unshown[due..]
     marked.add_word(word, mark, expected)
   }
 
-  for position in unshown { marked.add_omission(" ", expected[position], "") }
+  marked.add_omissions(unshown, expected, before: " ", after: "")
   MarkedCopy { ..marked, text: printable(marked.text + written.ending) }
+}
+
+pub spec fn MarkedCopy.count(self, kind: Kind) -> Int {
+  @corrections.count(correction => correction.kind == kind)
 }
 
 fn MarkedCopy.next_number(self) -> Size { (@corrections.last()?.number else 0) + 1 }
 
-fn MarkedCopy.add_omission(edit self, before: Str, word: Word, after: Str) {
-  number = @next_number()
-  @text.add("{before}[…]{superscript(number)}{after}")
-  @corrections.push(Correction { number, kind: :omitted, advice: "\"{word.shown}\" is missing" })
+fn MarkedCopy.add_omissions(
+  edit self,
+  positions: [Size],
+  expected: [Word],
+  before: Str,
+  after: Str,
+) {
+  claim every kind: Kind {
+    @count(kind) == (old self).count(kind) + if kind == :omitted { positions.size } else { 0 }
+  }
+
+  for at, position in positions {
+    invariant every kind: Kind {
+      @count(kind) == (old self).count(kind) + if kind == :omitted { at } else { 0 }
+    }
+
+    number = @next_number()
+    @text.add("{before}[…]{superscript(number)}{after}")
+    advice = "\"{expected[position].shown}\" is missing"
+    @corrections.push(Correction { number, kind: :omitted, advice })
+  }
 }
 
 fn MarkedCopy.add_word(edit self, word: Word, mark: Mark, expected: [Word]) {
+  claim every kind: Kind {
+    @count(kind) == (old self).count(kind) + Int(mark.is_charged_for(kind))
+  }
+
   number = @next_number()
   kinds = Kind.all.filter(kind => mark.is_charged_for(kind))
   @text.add(if kinds.is_empty() { word.shown } else { "[{word.shown}]{superscript(number)}" })

@@ -13,6 +13,11 @@ pub fn mark_dictation(
   full_marks: Amount,
 ) -> Text? {
   claim (result is none) == read_answers(answers_file).is_empty()
+  claim if result is some(printed) {
+    words = read_passage(text).words
+    best_assessment(words, read_answers(answers_file), penalties) is some(best)
+      and printed.ends_with(score_line(score(full_marks, best.lost), full_marks))
+  }
 
   written = read_passage(text)
   answers = read_answers(answers_file)
@@ -43,6 +48,10 @@ fn report(
   penalties: Penalties,
   full_marks: Amount,
 ) -> Text {
+  proved require best.marking.marks.size == written.words.size
+
+  claim result.ends_with(score_line(score(full_marks, best.lost), full_marks))
+
   marked = MarkedCopy(written, best.answer.words, best.marking)
   var sections: List<Text> = [heading(best, answer_count), "{marked.text}\n"]
   if marked.corrections.is_empty() {
@@ -58,8 +67,11 @@ fn report(
     sections.push("Note: accents are told from spelling only on Latin letters.\n")
   }
 
-  sections.push("Score: {plain(score(full_marks, best.lost))} / {plain(full_marks)}\n")
-  sections.join("\n")
+  sections.join("\n") + "\n" + score_line(score(full_marks, best.lost), full_marks)
+}
+
+fn score_line(points: Points, full_marks: Amount) -> Text {
+  "Score: {plain(points)} / {plain(full_marks)}\n"
 }
 
 fn heading(best: Assessment, answer_count: Size) -> Text {

@@ -1,0 +1,119 @@
+// Reads the printed report back, as a teacher would, and does the sums again in hundredths.
+
+import arrays
+
+table Sample | text: Str {
+  a          | "a"
+  a_grave    | "à,"
+  le         | "Le"
+  chat       | "chat"
+  chats      | "chats.\n"
+  ete        | "ete"
+  ete_acute  | "été"
+  order      | "order"
+  number     | "1"
+}
+
+type Hundredths = Int where 0 <= it <= 100_000_000
+type Line = List<Sample> where 1 <= it.size <= 20
+type Lines = List<Line> where 1 <= it.size <= 3
+
+const kinds: List<Text> = ["spelling", "accent", "omitted", "extra", "order"]
+
+const cent: Points = 0.01
+
+fn amount(hundredths: Hundredths) -> Amount { cent * hundredths }
+
+fn hundredths_in(number: Str) -> Int {
+  (whole, fraction) = number.cut('.')
+  "{whole}{(fraction else "").pad_end(2, '0')}".to_int() else panic("not a number: {number}")
+}
+
+fn cells(section: Str) -> List<List<Text>> {
+  section.lines().map(line => line.words().map(cell => "{cell}"))
+}
+
+// The raised numbers in the marked copy, in order.
+fn numbers_in(marked_copy: Str) -> List<Text> {
+  raised = "⁰¹²³⁴⁵⁶⁷⁸⁹".char_list()
+  var digits = ""
+  for c in marked_copy.chars {
+    digits.add(if raised.find(c) is some(digit) { "{digit}" } else { " " })
+  }
+
+  digits.words().map(number => "{number}")
+}
+
+fn sections_of(text: Str, answers: Str, prices: [Hundredths; 5], out_of: Hundredths) -> List<Text> {
+  penalties = Penalties {
+    spelling: amount(prices[0]),
+    accent: amount(prices[1]),
+    omitted: amount(prices[2]),
+    extra: amount(prices[3]),
+    order: amount(prices[4]),
+  }
+
+  printed = mark_dictation(text, answers, penalties, amount(out_of)) else panic("no answers")
+  printed.split_text("\n\n").map(section => "{section}")
+}
+
+fn score_in(sections: [Text]) -> (Int, Int) {
+  ["Score:", points, "/", out_of] =
+    sections[sections.size - 1].words().list() else panic("the report doesn't end with a score")
+  (hundredths_in(points), hundredths_in(out_of))
+}
+
+fn text_of(samples: [Sample]) -> Text { samples.map(sample => sample.text).join(" ") }
+fn line_of(samples: [Sample]) -> Text { text_of(samples).replace("\n", "") }
+
+test "the tally and the score add up the corrections that are printed above them" (
+  text: List<Sample>,
+  answers: Lines,
+  prices: [Hundredths; 5],
+  out_of: Hundredths,
+) {
+  sections = sections_of(text_of(text), answers.map(line_of).join("\n"), prices, out_of)
+  numbers = numbers_in(sections[1])
+  if sections[2] == "No mistakes." {
+    expect sections.size == 4 and numbers.is_empty()
+    expect score_in(sections) == (out_of, out_of)
+    return
+  }
+
+  // The marks in the copy are numbered from 1, and they're the ones that have corrections.
+  corrections = cells(sections[2])
+  var corrected = corrections.map(row => row[0])
+  corrected.dedup()
+  expect numbers == corrected and numbers == List.filled_by(numbers.size, at => "{at + 1}")
+
+  rows = cells(sections[3])
+  var lost = 0
+  for at, kind in kinds {
+    count = corrections.count(row => row[1] == kind)
+    row = rows[at + 1]
+    expect (row[0], row[1]) == (kind, "{count}")
+    expect (hundredths_in(row[2]), hundredths_in(row[3])) == (prices[at], count * prices[at])
+    lost += count * prices[at]
+  }
+
+  expect sections.size == 5 and rows.size == 7
+  expect (rows[6][0], rows[6][1], hundredths_in(rows[6][2]))
+    == ("total", "{corrections.size}", lost)
+  expect score_in(sections) == (max(out_of - lost, 0), out_of)
+}
+
+test "the printed score is the best that any one answer gives, and the heading names it" (
+  text: List<Sample>,
+  answers: Lines,
+  prices: [u16; 5],
+) {
+  (small, out_of) = (arrays.map(prices, price => Hundredths(price)), 100_000_000)
+  lines = answers.map(line_of)
+  alone = lines.map(line => sections_of(text_of(text), line, small, out_of))
+  together = sections_of(text_of(text), lines.join("\n"), small, out_of)
+  expect score_in(together).0 == alone.map(sections => score_in(sections).0).max()
+
+  (_, named) = together[0].cut_text(" line ")
+  line_number = named?.first_bytes(1).to_int() else panic("the heading names no line")
+  expect together[1..] == alone[line_number - 1][1..]
+}
