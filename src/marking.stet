@@ -1,6 +1,8 @@
 // Sorts the differences between a learner's words and one answer into kinds of mistake.
+part proofs/marking
+
 import ./alignment { align }
-import ./line_up { Pair }
+import ./line_up { Pair, is_line_up, runs_forward }
 import ./pairing { Pairing }
 import ./words { Word }
 
@@ -23,6 +25,8 @@ pub data Marking {
 spec fn stands_for(mark: Mark, position: Int) -> Bool {
   mark is :paired(partner) and partner.expected == position
 }
+
+spec fn is_in_place(mark: Mark) -> Bool { mark is :paired(partner) and not partner.is_moved }
 
 pub fn mark_words(written: [Word], expected: [Word]) -> Marking {
   claim result.marks.size == written.size
@@ -65,12 +69,28 @@ pub fn mark_words(written: [Word], expected: [Word]) -> Marking {
     }
   }
 
+  // And as few as possible are charged: no longer run of the paired words is in that order.
+  claim every run: List<Pair> {
+    if is_line_up(run, written.size, expected.size)
+        and (every pair in run { stands_for(result.marks[pair.written], pair.expected) }) {
+      run.size <= result.marks.count(is_in_place)
+    }
+  } by {
+    prove align(written, expected).has_in_order(run)
+  }
+
   pairing = align(written, expected)
   Marking { marks: marks_for(written, expected, pairing), omitted: pairing.loose_expected() }
 }
 
 fn marks_for(written: [Word], expected: [Word], pairing: Pairing) -> List<Mark> {
+  proved require pairing.expected_for.size == written.size
+
   claim result.size == written.size
+  claim result.count(is_in_place) == pairing.in_order().size by {
+    one_mark_for_each_pair(result, pairing.in_order())
+  }
+
   claim every at, mark in result {
     match mark {
       :extra => pairing.expected_for[at] is none

@@ -1,5 +1,5 @@
 // Which written word stands for which word of the answer. A word with no partner is called loose.
-import ./line_up { Pair, line_up, runs_forward }
+import ./line_up { Pair, is_line_up, line_up, gain_of, total_of }
 
 pub type Pairing {
   pub readonly expected_for: List<Size?>,  // For each written word.
@@ -61,9 +61,21 @@ pub fn Pairing.loose_expected(self) -> List<Size> {
   loose
 }
 
+// These are some of its pairs, and they're in the same order on both sides.
+pub spec fn Pairing.has_in_order(self, pairs: [Pair]) -> Bool {
+  is_line_up(pairs, @expected_for.size, @written_for.size)
+    and every pair in pairs { @expected_for[pair.written] == pair.expected }
+}
+
 // As many of the pairs as possible that are in the same order on both sides. The rest have moved.
 pub fn Pairing.in_order(self) -> List<Pair> {
-  claim runs_forward(result)
+  claim @has_in_order(result)
+  claim every other: List<Pair> {
+    if @has_in_order(other) { other.size <= result.size }
+  } by {
+    prove total_of(other, pair => if @has(pair) { 1 } else { 0 }) == other.size
+    prove total_of(result, pair => if @has(pair) { 1 } else { 0 }) == result.size
+  }
 
   line_up(@expected_for.size, @written_for.size, pair => if @has(pair) { 1 } else { 0 })
 }
