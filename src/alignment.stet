@@ -1,8 +1,10 @@
 // Decides which word of the answer each written word stands for.
+part proofs/alignment
+
 import ./likeness { Likeness, likeness_of }
-import ./line_up { Pair, line_up, runs_forward }
+import ./line_up { Pair, gain_of, is_line_up, line_up, runs_forward, total_of }
 import ./pairing { Pairing }
-import ./words { Word }
+import ./words { Word, are_same, is_copy, is_within_one_move }
 
 // How many words apart two places can be and still count as near each other.
 const nearby = 10
@@ -39,25 +41,86 @@ spec fn Texts.has_no_loose_twins(self, pairing: Pairing) -> Bool {
   }
 }
 
+// Every word on either side has a partner, which is the same word.
+pub spec fn is_flawless(pairing: Pairing, written: [Word], expected: [Word]) -> Bool {
+  pairing.expected_for.size == written.size
+    and pairing.written_for.size == expected.size
+    and (every partner in pairing.written_for { partner is not none })
+    and every at, partner in pairing.expected_for {
+      partner is some(position) and are_same(written[at], expected[position])
+    }
+}
+
 // Each pass pairs words that the passes before it left loose, so the surest readings come first.
 // The teacher's penalties play no part: they price the mistakes, and don't decide what they are.
 pub fn align(written: [Word], expected: [Word]) -> Pairing {
   claim result.expected_for.size == written.size and result.written_for.size == expected.size
   claim Texts { written, expected }.has_no_loose_twins(result)
+  claim if is_within_one_move(written, expected) {
+    is_flawless(result, written, expected)
+      and result.in_order().size == written.size - if is_copy(written, expected) { 0 } else { 1 }
+  }
 
   texts = Texts { written, expected }
   draft = line_up(written.size, expected.size, pair => weight_of(texts.likeness(pair)))
-  var pairing = Pairing.new(written.size, expected.size)
-  for pair in draft {
-    if texts.likeness(pair).has_same_letters() { pairing.join_if_loose(pair) }
+  spec is_nearly_right = is_within_one_move(written, expected)
+  prove if is_nearly_right { texts.is_exact(draft) } by {
+    draft_is_exact(texts, draft, pair => weight_of(texts.likeness(pair)))
   }
 
+  var pairing = texts.pair_same_letters(draft)
   places = texts.places_in_answer(draft)
   texts.pair_misspellings(edit pairing, places, draft)
   texts.pair_moves(edit pairing, places)
+  prove if is_nearly_right { texts.is_finished(pairing) and pairing.has_in_order(draft) } by {
+    prove pairing.has_in_order(draft)
+    twin_is_found(texts, draft, pairing)
+    order_is_best(texts, draft, pairing)
+  }
+
+  spec before = pairing
   texts.redraft(edit pairing, places)
   texts.pair_replacements(edit pairing)
   texts.pair_moved_misspellings(edit pairing, places)
+  prove if is_nearly_right {
+    is_flawless(pairing, written, expected)
+      and pairing.has_in_order(draft)
+      and every run: List<Pair> {
+        if pairing.has_in_order(run) { run.size <= draft.size }
+      }
+  } by {
+    prove pairing.builds_on(before)
+    prove pairing.has_in_order(draft)
+    prove is_flawless(pairing, written, expected)
+    order_is_best(texts, draft, pairing)
+  }
+
+  pairing
+}
+
+// Keeps those of the draft's pairs that differ in nothing but accents.
+fn Texts.pair_same_letters(self, draft: [Pair]) -> Pairing {
+  proved require is_line_up(draft, @written.size, @expected.size)
+
+  claim result.expected_for.size == @written.size and result.written_for.size == @expected.size
+  claim if @is_match(draft) { result.has_in_order(draft) }
+
+  var pairing = Pairing.new(@written.size, @expected.size)
+  for at, pair in draft {
+    invariant pairing.expected_for.size == @written.size
+      and pairing.written_for.size == @expected.size
+    invariant every k in at..draft.size {
+      pairing.expected_for[draft[k].written] is none
+        and pairing.written_for[draft[k].expected] is none
+    }
+
+    invariant if @is_match(draft) {
+      every k in 0..at { pairing.expected_for[draft[k].written] == draft[k].expected }
+    }
+
+    if @likeness(pair).has_same_letters() { pairing.join_if_loose(pair) }
+  }
+
   pairing
 }
 
@@ -149,6 +212,7 @@ fn Texts.redraft(self, edit pairing: Pairing, places: [Size]) {
   proved require @fit(pairing, places) and @has_no_loose_twins(pairing)
 
   claim @fit(pairing, places) and @has_no_loose_twins(pairing)
+  claim if @is_finished(old pairing) { pairing.builds_on(old pairing) }
 
   var meant = copy pairing
   @pair_moved_misspellings(edit meant, places)

@@ -1,5 +1,5 @@
 // How much one word looks like another.
-import ./words { Word }
+import ./words { Word, are_same }
 
 // The cases run from the most alike to the least.
 pub type Likeness =
@@ -13,6 +13,7 @@ pub fn Likeness.has_same_letters(self) -> Bool { self is :same | :accents }
 
 pub fn likeness_of(one: Word, other: Word) -> Likeness {
   claim result.has_same_letters() == (one.letters == other.letters)
+  claim (result == :same) == are_same(one, other)
 
   if one.letters == other.letters {
     return if one.spelling == other.spelling { :same } else { :accents }

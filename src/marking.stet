@@ -1,10 +1,10 @@
 // Sorts the differences between a learner's words and one answer into kinds of mistake.
 part proofs/marking
 
-import ./alignment { align }
+import ./alignment { align, is_flawless }
 import ./line_up { Pair, is_line_up, runs_forward }
 import ./pairing { Pairing }
-import ./words { Word }
+import ./words { Word, is_copy, is_within_one_move }
 
 pub type Kind = spelling | accent | omitted | extra | order
 
@@ -79,8 +79,34 @@ pub fn mark_words(written: [Word], expected: [Word]) -> Marking {
     prove align(written, expected).has_in_order(run)
   }
 
+  // A copy of the answer has no mistakes.
+  claim if is_copy(written, expected) {
+    every kind: Kind { result.count(kind) == 0 }
+  }
+
+  // Moving one word, however far and whatever words are repeated, is one mistake of order.
+  claim if is_within_one_move(written, expected) and not is_copy(written, expected) {
+    every kind: Kind {
+      result.count(kind) == if kind == :order { 1 } else { 0 }
+    }
+  }
+
   pairing = align(written, expected)
-  Marking { marks: marks_for(written, expected, pairing), omitted: pairing.loose_expected() }
+  marking = Marking {
+    marks: marks_for(written, expected, pairing),
+    omitted: pairing.loose_expected(),
+  }
+
+  prove if is_flawless(pairing, written, expected) {
+    every kind: Kind {
+      marking.count(kind) == if kind == :order { written.size - pairing.in_order().size } else { 0 }
+    }
+  } by {
+    prove marking.omitted.is_empty()
+    only_order_is_charged(marking.marks)
+  }
+
+  marking
 }
 
 fn marks_for(written: [Word], expected: [Word], pairing: Pairing) -> List<Mark> {

@@ -26,15 +26,16 @@ pub fn Pairing.are_loose(self, pair: Pair) -> Bool {
   @expected_for[pair.written] is none and @written_for[pair.expected] is none
 }
 
-// It's for the same two texts as the earlier pairing, and no word has lost its partner since.
+// It's for the same two texts as the earlier pairing, and no word has lost or changed its partner
+// since.
 pub spec fn Pairing.builds_on(self, earlier: Pairing) -> Bool {
   @expected_for.size == earlier.expected_for.size
     and @written_for.size == earlier.written_for.size
     and (every at, partner in @expected_for {
-      if partner is none { earlier.expected_for[at] is none }
+      earlier.expected_for[at] is none or earlier.expected_for[at] == partner
     })
     and (every at, partner in @written_for {
-      if partner is none { earlier.written_for[at] is none }
+      earlier.written_for[at] is none or earlier.written_for[at] == partner
     })
 }
 

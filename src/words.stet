@@ -12,6 +12,22 @@ pub data Passage { words: List<Word>, ending: Text }
 
 pub fn read_passage(text: Str) -> Passage { split(unicode.nfd(text)) }
 
+pub spec fn are_same(one: Word, other: Word) -> Bool {
+  one.letters == other.letters and one.spelling == other.spelling
+}
+
+// The same words in the same order. Capitals and punctuation may differ.
+pub spec fn is_copy(written: [Word], expected: [Word]) -> Bool {
+  written.size == expected.size and every at, word in written { are_same(word, expected[at]) }
+}
+
+// It's a copy, or would be if one word were put back in its place.
+pub spec fn is_within_one_move(written: [Word], expected: [Word]) -> Bool {
+  is_copy(written, expected) or any to in 0..written.size, from in 0..expected.size {
+    are_same(written[to], expected[from]) and is_copy(written.without(to), expected.without(from))
+  }
+}
+
 // Texts that Unicode calls equivalent are read as the very same words, so nothing that comes later
 // can tell them apart.
 pub proof fn encoding_is_ignored(one: Str, other: Str) {

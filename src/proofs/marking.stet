@@ -20,3 +20,12 @@ proof fn one_mark_for_each_pair(marks: [Mark], pairs: [Pair]) {
     }
   }
 }
+
+proof fn only_order_is_charged(marks: [Mark]) {
+  require every mark in marks { mark is :paired(partner) and partner.slip is none }
+
+  claim every kind: Kind {
+    marks.count(mark => mark.is_charged_for(kind))
+      == if kind == :order { marks.size - marks.count(is_in_place) } else { 0 }
+  }
+}
