@@ -22,6 +22,7 @@
 ## Other rules
 - The penalties choose among the answers, but never change how words are lined up against one.
 - Answers that cost the same are ranked by fewest mistakes, and then by their order in the file.
+- Lines end with LF, CR LF or CR.
 - A line of the answers file with no words is skipped, and a file with no answers is refused. An
   empty learner's text is marked, with every word omitted.
 - Each word of a moved phrase pays an order penalty. Where either of two phrases could be said to

@@ -10,10 +10,10 @@ pub data Correction { number: Size, kind: Kind, advice: Text }
 pub data MarkedCopy { text: Text, corrections: List<Correction> }
 
 pub fn MarkedCopy.new(written: Passage, expected: [Word], marking: Marking) -> MarkedCopy {
+  proved require marking.marks.size == written.words.size
+
   // There's one correction for each mistake that's charged, and no other.
-  claim if marking.marks.size == written.words.size {
-    every kind: Kind { result.count(kind) == marking.count(kind) }
-  }
+  claim every kind: Kind { result.count(kind) == marking.count(kind) }
 
   var marked = MarkedCopy { text: "", corrections: [] }
   var unshown = marking.omitted[..]

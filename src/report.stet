@@ -3,7 +3,7 @@ import unicode
 import ./marked_copy { Correction, MarkedCopy }
 import ./marking { Kind }
 import ./scoring { Amount, Assessment, Penalties, Points, best_assessment, read_answers, score }
-import ./words { Passage, read_passage }
+import ./words { Passage, is_copy, read_passage }
 
 // All that the command prints, given what its two files hold. It's none if there are no answers.
 pub fn mark_dictation(
@@ -17,6 +17,13 @@ pub fn mark_dictation(
     words = read_passage(text).words
     best_assessment(words, read_answers(answers_file), penalties) is some(best)
       and printed.ends_with(score_line(score(full_marks, best.lost), full_marks))
+  }
+
+  // An accepted answer gets full marks, whatever the penalties are.
+  claim every answer in read_answers(answers_file) {
+    if is_copy(read_passage(text).words, answer.words) {
+      result is some(printed) and printed.ends_with(score_line(full_marks, full_marks))
+    }
   }
 
   written = read_passage(text)

@@ -117,3 +117,17 @@ test "the printed score is the best that any one answer gives, and the heading n
   line_number = named?.first_bytes(1).to_int() else panic("the heading names no line")
   expect together[1..] == alone[line_number - 1][1..]
 }
+
+test "any line of the answers file gets full marks, however the lines end" (
+  lines: List<Text>,
+  pick: u8,
+  prices: [Hundredths; 5],
+) {
+  if lines.is_empty() { return }
+
+  // The last word keeps an answer from being empty.
+  answers = lines.map(line => "{line.replace("\n", " ").replace("\r", " ")} fin")
+  file = answers.join(each("\n", "\r\n", "\r"))
+  sections = sections_of(answers[Int(pick) % answers.size], file, prices, 2000)
+  expect sections[2] == "No mistakes." and score_in(sections) == (2000, 2000)
+}

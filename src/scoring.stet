@@ -1,7 +1,7 @@
 // Prices the mistakes, and chooses the accepted answer that costs the learner least.
 import unicode
 import ./marking { Kind, Marking, mark_words }
-import ./words { Word, read_passage }
+import ./words { Word, is_copy, is_within_one_move, read_passage }
 
 pub type Points = Decimal(2)
 
@@ -54,10 +54,10 @@ pub data Answer { line_number: Int, words: List<Word> }
 // The file is decomposed before it's split into lines, so that nothing depends on its encoding.
 pub fn read_answers(text: Str) -> List<Answer> { answers_in(unicode.nfd(text)) }
 
-// Each line that has a word on it is one accepted answer.
+// Each line that has a word on it is one accepted answer. A line ends with LF, CR LF or CR.
 fn answers_in(decomposed: Str) -> List<Answer> {
   var answers = List<Answer>()
-  for index, line in decomposed.lines() {
+  for index, line in decomposed.replace("\r\n", "\n").replace("\r", "\n").lines() {
     words = read_passage(line).words
     if not words.is_empty() { answers.push(Answer { line_number: index + 1, words }) }
   }
@@ -68,7 +68,16 @@ fn answers_in(decomposed: Str) -> List<Answer> {
 // The learner's words as marked against one answer.
 pub data Assessment { answer: Answer, marking: Marking, lost: Points }
 
+// Writing an accepted answer costs nothing, and moving one of its words costs one penalty at most.
+spec fn is_fair(lost: Points, written: [Word], accepted: [Word], penalties: Penalties) -> Bool {
+  if is_copy(written, accepted) { return lost <= 0 }
+  if is_within_one_move(written, accepted) { lost <= penalties.order }
+}
+
 fn assess(written: [Word], answer: Answer, penalties: Penalties) -> Assessment {
+  claim result.marking.marks.size == written.size and result.lost >= 0
+  claim is_fair(result.lost, written, answer.words, penalties)
+
   marking = mark_words(written, answer.words)
   Assessment { answer, lost: penalties.total(marking), marking }
 }
@@ -83,6 +92,10 @@ pub fn best_assessment(written: [Word], answers: [Answer], penalties: Penalties)
       and chosen.lost == penalties.total(chosen.marking)
   }
 
+  claim if result is some(chosen) {
+    chosen.marking.marks.size == written.size and chosen.lost >= 0
+  }
+
   // No accepted answer would have cost the learner less.
   claim if result is some(chosen) {
     every answer in answers {
@@ -90,8 +103,18 @@ pub fn best_assessment(written: [Word], answers: [Answer], penalties: Penalties)
     }
   }
 
+  // Writing an accepted answer costs nothing, and moving one of its words costs one penalty at
+  // most.
+  claim if result is some(chosen) {
+    every answer in answers { is_fair(chosen.lost, written, answer.words, penalties) }
+  }
+
   var best: Assessment? = none
-  for answer in answers {
+  for at, answer in answers {
+    invariant every done in answers[..at] {
+      best is some(leader) and is_fair(leader.lost, written, done.words, penalties)
+    }
+
     candidate = assess(written, answer, penalties)
     if best is some(leader) and not candidate.is_better_than(leader) { continue }
     best = candidate

@@ -34,5 +34,9 @@ test "a line with no words isn't an answer" {
   expect best("il pleut", each("", "\n \n", "..."), ones) == "no answers"
 }
 
+test "a CR alone ends an answer too" {
+  expect best("clef", "clé\r\rclef\r", ones) == "line 3 loses 0.00"
+}
+
 expect score(20, 3.25) == 16.75
 expect score(20, 20.01) == 0
