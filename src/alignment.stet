@@ -63,6 +63,8 @@ pub fn align(written: [Word], expected: [Word]) -> Pairing {
 
   texts = Texts { written, expected }
   draft = line_up(written.size, expected.size, pair => weight_of(texts.likeness(pair)))
+
+  // For a text within one move of the answer, the draft pairs every word but the moved one.
   spec is_nearly_right = is_within_one_move(written, expected)
   prove if is_nearly_right { texts.is_exact(draft) } by {
     draft_is_exact(texts, draft, pair => weight_of(texts.likeness(pair)))
@@ -72,6 +74,8 @@ pub fn align(written: [Word], expected: [Word]) -> Pairing {
   places = texts.places_in_answer(draft)
   texts.pair_misspellings(edit pairing, places, draft)
   texts.pair_moves(edit pairing, places)
+
+  // That word has now found its twin.
   prove if is_nearly_right { texts.is_finished(pairing) and pairing.has_in_order(draft) } by {
     prove pairing.has_in_order(draft)
     twin_is_found(texts, draft, pairing)
@@ -82,6 +86,8 @@ pub fn align(written: [Word], expected: [Word]) -> Pairing {
   texts.redraft(edit pairing, places)
   texts.pair_replacements(edit pairing)
   texts.pair_moved_misspellings(edit pairing, places)
+
+  // The later passes had nothing left to change.
   prove if is_nearly_right {
     is_flawless(pairing, written, expected)
       and pairing.has_in_order(draft)
@@ -112,10 +118,6 @@ fn Texts.pair_same_letters(self, draft: [Pair]) -> Pairing {
     invariant every k in at..draft.size {
       pairing.expected_for[draft[k].written] is none
         and pairing.written_for[draft[k].expected] is none
-    }
-
-    invariant if @is_match(draft) {
-      every k in 0..at { pairing.expected_for[draft[k].written] == draft[k].expected }
     }
 
     if @likeness(pair).has_same_letters() { pairing.join_if_loose(pair) }

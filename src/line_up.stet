@@ -53,9 +53,7 @@ pub fn line_up(written_size: Size, expected_size: Size, weight: fn(Pair) -> u16)
   steps = best_steps(written_size, expected_size, weight)
   var pairs = List<Pair>(), written = 0, expected = 0
   while written < written_size and expected < expected_size {
-    invariant 0 <= written <= written_size and 0 <= expected <= expected_size
     invariant is_line_up(pairs, written, expected)
-    invariant every pair in pairs { gain_of(pair, weight) > 0 }
     invariant total_of(pairs, weight)
         + best_from(written, expected, written_size, expected_size, weight)
       == best_from(0, 0, written_size, expected_size, weight)
@@ -64,10 +62,7 @@ pub fn line_up(written_size: Size, expected_size: Size, weight: fn(Pair) -> u16)
     prove is_best_step(step, written, expected, written_size, expected_size, weight)
     match steps[written * expected_size + expected] {
       :pair => {
-        spec before = pairs
         pairs.push(Pair { written, expected })
-        prove total_of(pairs, weight)
-          == total_of(before, weight) + gain_of(Pair { written, expected }, weight)
         written += 1
         expected += 1
       }
@@ -86,8 +81,6 @@ fn best_steps(written_size: Size, expected_size: Size, weight: fn(Pair) -> u16) 
   var steps = List.filled(written_size * expected_size, Step.pair)
   var totals = List.filled(expected_size + 1, 0), next_totals = List.filled(expected_size + 1, 0)
   for written in reverse 0..written_size {
-    invariant steps.size == written_size * expected_size
-    invariant totals.size == expected_size + 1 and next_totals.size == expected_size + 1
     invariant next_totals[expected_size] == 0
     invariant every j in 0..=expected_size {
       totals[j] == best_from(written, j, written_size, expected_size, weight)
@@ -97,7 +90,6 @@ fn best_steps(written_size: Size, expected_size: Size, weight: fn(Pair) -> u16) 
 
     swap(edit totals, edit next_totals)
     for expected in reverse 0..expected_size {
-      invariant steps.size == written_size * expected_size and totals.size == expected_size + 1
       invariant every j in expected..=expected_size {
         totals[j] == best_from(written, j, written_size, expected_size, weight)
       }

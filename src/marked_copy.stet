@@ -18,9 +18,7 @@ pub fn MarkedCopy.new(written: Passage, expected: [Word], marking: Marking) -> M
   var marked = MarkedCopy { text: "", corrections: [] }
   var unshown = marking.omitted[..]
   for at, word in written.words {
-    invariant unshown.size <= marking.omitted.size
     invariant marked.count(:omitted) + unshown.size == marking.omitted.size
-    invariant at <= marking.marks.size
     invariant every kind: Kind {
       if kind != :omitted {
         marked.count(kind) == marking.marks[..at].count(mark => mark.is_charged_for(kind))
@@ -65,11 +63,7 @@ fn MarkedCopy.add_omissions(
     @count(kind) == (old self).count(kind) + if kind == :omitted { positions.size } else { 0 }
   }
 
-  for at, position in positions {
-    invariant every kind: Kind {
-      @count(kind) == (old self).count(kind) + if kind == :omitted { at } else { 0 }
-    }
-
+  for position in positions {
     number = @next_number()
     @text.add("{before}[…]{superscript(number)}{after}")
     advice = "\"{expected[position].shown}\" is missing"

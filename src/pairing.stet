@@ -75,7 +75,6 @@ pub fn Pairing.in_order(self) -> List<Pair> {
     if @has_in_order(other) { other.size <= result.size }
   } by {
     prove total_of(other, pair => if @has(pair) { 1 } else { 0 }) == other.size
-    prove total_of(result, pair => if @has(pair) { 1 } else { 0 }) == result.size
   }
 
   line_up(@expected_for.size, @written_for.size, pair => if @has(pair) { 1 } else { 0 })

@@ -111,6 +111,7 @@ pub fn best_assessment(written: [Word], answers: [Answer], penalties: Penalties)
 
   var best: Assessment? = none
   for at, answer in answers {
+    // The leader's loss only falls, so it stays fair to each answer that has been tried.
     invariant every done in answers[..at] {
       best is some(leader) and is_fair(leader.lost, written, done.words, penalties)
     }

@@ -93,11 +93,9 @@ proof fn shape_of(pairs: [Pair], n: Int) {
   prove every k, pair in pairs {
     k <= pair.written <= k + n - pairs.size and k <= pair.expected <= k + n - pairs.size
   } by {
-    spreads_out(pairs, 0, k)
     spreads_out(pairs, k, pairs.size - 1)
   }
 
-  if pairs.size > 0 { spreads_out(pairs, 0, pairs.size - 1) }
   prove every k in written_gap(pairs)..pairs.size { pairs[k].written > k } by {
     spreads_out(pairs, written_gap(pairs), k)
   }
@@ -127,7 +125,6 @@ proof fn last_two_match(written: [Word], expected: [Word], i: Int, j: Int) {
   claim are_same(written[i], expected[j])
 
   word = written[i]
-  if is_copy(written, expected) { copy_has_as_many(word, written, expected) }
   prove every to in 0..written.size, from in 0..expected.size {
     if are_same(written[to], expected[from])
         and is_copy(written.without(to), expected.without(from)) {
@@ -194,6 +191,8 @@ proof fn draft_is_exact(texts: Texts, draft: [Pair], weight: fn(Pair) -> u16) {
   claim texts.is_exact(draft)
 
   (written, expected, n) = (texts.written, texts.expected, texts.written.size)
+
+  // A match weighs 100 for each pair, and the draft weighs no less.
   prove every other: List<Pair> {
     if texts.is_match(other) { 100 * other.size <= total_of(draft, weight) }
   } by {
@@ -214,9 +213,6 @@ proof fn draft_is_exact(texts: Texts, draft: [Pair], weight: fn(Pair) -> u16) {
   }
 
   prove texts.is_match(draft)
-  if draft.size == n {
-    prove every k in 0..n { texts.has_same_words(draft[k]) }
-  }
 }
 
 proof fn twin_is_found(texts: Texts, draft: [Pair], pairing: Pairing) {
@@ -264,7 +260,5 @@ proof fn order_is_best(texts: Texts, draft: [Pair], pairing: Pairing) {
   claim texts.is_finished(pairing)
   claim every run: List<Pair> {
     if pairing.has_in_order(run) { run.size <= draft.size }
-  } by {
-    prove texts.is_match(run)
   }
 }

@@ -76,9 +76,6 @@ proof fn weighs_no_more(pairs: [Pair], i: Int, j: Int, n: Size, m: Size, weight:
       weighs_no_more(pairs, i, j + 1, n, m, weight)
     } else {
       weighs_no_more(pairs[1..], i + 1, j + 1, n, m, weight)
-      prove pairs[0] == Pair { written: i, expected: j }
-      prove total_of(pairs, weight) == gain_of(pairs[0], weight) + total_of(pairs[1..], weight)
-      prove best_from(i + 1, j + 1, n, m, weight) <= best_from(i + 1, j, n, m, weight)
     }
   }
 }
