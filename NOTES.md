@@ -9,6 +9,11 @@
   10 words of each other they count as moved. Further apart, as with "son" for "sont" in one
   sentence and the reverse in a later one, each is a misspelling. Words that differ only in their
   accents ("a" and "à") are accent mistakes, unless one move explains both.
+- **Is an unrelated word extra, or does it stand for a word that's missing nearby?** The text can't
+  say, and it's read as standing for one where it can. If the answer repeats words, a learner who
+  moved one word, added another and left out a third may then be shown two moves and a misspelling.
+- **Is "col.lecció" another way to type "col·lecció"?** No. A full stop always separates words, since
+  it may be a missing space, so this costs what any split word does.
 
 ## Rules that must always hold
 1. I never lose points for how my keyboard encoded a letter.
@@ -37,7 +42,6 @@
 - ş and ţ are the same as ș and ț. I and İ are both read as capitals of i, even in Turkish.
   A combining dot on an i or an ı makes a plain i.
 - Catalan's l·l is part of one word, whether it's typed with ŀ, a middle dot or a look-alike such as •.
-  Leaving the dot out is a misspelling, and a full stop or a hyphen in its place splits the word. A
-  middle dot anywhere else separates words.
+  Leaving the dot out is a misspelling. A middle dot anywhere else separates words.
 - ŉ is the same as 'n, and a Roman numeral such as Ⅳ is the same as its letters.
 - Invisible characters, such as soft hyphens and byte-order marks, are ignored.

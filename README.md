@@ -44,7 +44,8 @@ the report.
   part of its spelling.
 - A word pays at most one spelling or accent penalty, and at most one order penalty.
 - An accented Latin letter is the same whether it's stored as one character or with combining
-  marks. So are ligatures such as ﬁ and œ, full-width letters, and straight and curly apostrophes.
+  marks. So are ligatures such as ﬁ and œ, Catalan's ŀl and l·l, full-width letters, and straight
+  and curly apostrophes.
 - **Other scripts are left out.** Their words are still compared, but a wrong mark on a Greek or
   Cyrillic letter counts as spelling, and a text without spaces isn't split into words.
 - Time grows with the square of the length. For each answer, 500 words take under 0.1 s, and 10,000
@@ -52,19 +53,36 @@ the report.
 
 ## What's proved, and what's tested
 Proved, for every run that finishes:
-- Two texts with the same Unicode decomposition (NFD) are read as exactly the same words. The
-  decomposition itself comes from a library, and is only tested, on every precomposed Latin letter.
+- **Encoding.** If either file is replaced by one with the same Unicode decomposition (NFD), the
+  whole report stays the same, score included.
+- **An accepted answer gets full marks.** If the words that were read from the text are those of any
+  answer, the report ends with full marks, whatever the penalties are.
+- **One moved word costs one order penalty.** If that's the only difference from an answer, the
+  marking against it has one mistake of order and no other, however far the word went and whatever
+  words repeat. The learner loses no more than that penalty.
 - No word is marked as extra while a word with the same letters is marked as omitted, even if their
   accents differ.
 - Each written word gets one verdict. Each word of the answer is either omitted, once, or has exactly
   one written word standing for it.
 - A word is charged for spelling or accents exactly when it differs in that way from the word that
-  it stands for. The words that aren't charged as moved are in the answer's order.
+  it stands for. Given what each word stands for, as few as possible are charged as moved, and the
+  rest are in the answer's order.
 - The points lost are each penalty times the count of its mistakes, and the marking against no other
-  answer loses fewer. The score lies between zero and full marks.
+  answer loses fewer. The report ends with full marks less those points, or with zero.
+- The list of corrections has as many of each kind as are charged.
 
-Only tested: that a perfect copy has no mistakes, that moving one word costs exactly one order
-penalty, that a moved and misspelled word is recognized, splitting text into words and answers,
-telling letters from accents, the equivalences beyond NFD, the options and the printed report. The
-alignment is a heuristic, so in a tangled passage it may miss the reading with the fewest mistakes.
-Indexes and arithmetic are checked at run time.
+The proofs start from words that have been read, and stop at the layout. These are only tested:
+- **Reading.** Splitting a text into words and a file into answers, and telling letters from accents.
+  Drawn lines of any text get full marks against themselves. The decomposition comes from a library,
+  and is tested on every precomposed Latin letter.
+- **The equivalences beyond NFD.** Every Latin character is compared with its compatibility
+  decomposition, and drawn texts that are typed in two ways get the same tally and score.
+- **A move among other mistakes.** In drawn dictations it costs at most one order penalty, unless the
+  answer repeats words and a word is also taken for a different one. The words that are drawn for this
+  don't resemble each other, so look-alikes such as "son" and "sont" have only fixed examples.
+- **The printed report.** Drawn reports are read back, and their marks, tally and score are checked
+  against their corrections. The wording, the options and the choice between answers that cost the
+  same have fixed examples.
+
+Where there are several mistakes, what each word stands for is found by a heuristic, so in a tangled
+passage it may miss the reading with the fewest. Indexes and arithmetic are checked at run time.
