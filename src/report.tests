@@ -1,7 +1,5 @@
 // Reads the printed report back, as a teacher would, and does the sums again in hundredths.
 
-import arrays
-
 table Sample | text: Str {
   a          | "a"
   a_grave    | "à,"
@@ -44,7 +42,7 @@ fn numbers_in(marked_copy: Str) -> List<Text> {
   digits.words().map(number => "{number}")
 }
 
-fn sections_of(text: Str, answers: Str, prices: [Hundredths; 5], out_of: Hundredths) -> List<Text> {
+fn sections_of(text: Str, answers: Str, prices: [Hundredths], out_of: Hundredths) -> List<Text> {
   penalties = Penalties {
     spelling: amount(prices[0]),
     accent: amount(prices[1]),
@@ -107,7 +105,7 @@ test "the printed score is the best that any one answer gives, and the heading n
   answers: Lines,
   prices: [u16; 5],
 ) {
-  (small, out_of) = (arrays.map(prices, price => Hundredths(price)), 100_000_000)
+  (small, out_of) = (prices.map(price => Hundredths(price)), 100_000_000)
   lines = answers.map(line_of)
   alone = lines.map(line => sections_of(text_of(text), line, small, out_of))
   together = sections_of(text_of(text), lines.join("\n"), small, out_of)
