@@ -128,6 +128,21 @@ test "a move doesn't push misspellings out of their places" {
     == "spelling chats, spelling noirs, order ici, spelling o"
 }
 
+test "a word that's moved to where a look-alike was isn't omitted, extra or misspelled" {
+  far = "1 2 3 4 5 6 7 8 9 10 11"
+  expect mistakes("to {far} so {far}", "so {far} {far} to") == "order to, order so"
+  expect mistakes("that {far} had a b", "had {far} a b that") == "order that, order had"
+  expect mistakes("la a chat à", "a la à chat") == "order la, order chat"
+}
+
+test "a moved word isn't shown as missing because another word is miswritten" {
+  far = "1 2 3 4 5 6 7 8 9 10 11"
+  expect mistakes("they th {far} but", "the {far} but they") == "order they, spelling th"
+  expect mistakes("in {far} euh the but", "in the {far} there but") == "spelling euh, order the"
+  expect mistakes("to door it was hot the in euh house", "to the door it was hot in the house")
+    == "order the, spelling euh"
+}
+
 // Few words, so that they repeat, with every degree of likeness among them.
 table Sample | text: Str {
   a          | "a"
