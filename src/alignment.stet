@@ -1,5 +1,5 @@
 // Decides which word of the answer each written word stands for.
-part proofs/alignment
+part second_reading, proofs/alignment
 
 import ./likeness { Likeness, likeness_of }
 import ./line_up { Pair, gain_of, is_line_up, line_up, runs_forward, total_of }
@@ -101,7 +101,7 @@ pub fn align(written: [Word], expected: [Word]) -> Pairing {
     order_is_best(texts, draft, pairing)
   }
 
-  pairing
+  texts.reconsider(pairing, places)
 }
 
 // Keeps those of the draft's pairs that differ in nothing but accents.

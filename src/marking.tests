@@ -143,6 +143,20 @@ test "a moved word isn't shown as missing because another word is miswritten" {
     == "order the, spelling euh"
 }
 
+test "mending one tangle doesn't turn misspellings elsewhere into moves" {
+  far = "1 2 3 4 5 6 7 8 9 10 11"
+  expect mistakes("to {far} so {far} sont {far} son", "so {far} {far} to son {far} sont")
+    == "order to, order so, spelling sont, spelling son"
+}
+
+test "no move is made up or lost just to pair off unrelated words" {
+  expect mistakes("dors dort chats", "chat dort dort")
+    == "spelling dors, spelling chats, order chats"
+  written = "ici euh ici zzz dort ici euh dórt chát dort chat zzz dort"
+  answer = "ici ici dort dort dort dort ici dort chat chat chat dort"
+  expect mistakes(written, answer).count("order") == 1
+}
+
 // Few words, so that they repeat, with every degree of likeness among them.
 table Sample | text: Str {
   a          | "a"

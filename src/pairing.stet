@@ -48,6 +48,31 @@ pub fn Pairing.join_if_loose(edit self, pair: Pair) {
   @written_for[pair.expected] = pair.written
 }
 
+// Groups the written words that the two pairings disagree on, so that rivals for a word of the
+// answer are together. Each group can then follow either pairing, whichever the others follow.
+pub fn Pairing.tangles_with(self, other: Pairing) -> List<List<Size>> {
+  var tangles = List<List<Size>>(), is_grouped = List.filled(@expected_for.size, false)
+  for start in 0..@expected_for.size {
+    if @expected_for[start] == other.expected_for[start] { continue }
+    var tangle = List<Size>(), waiting: List<Size> = [start]
+    while waiting.pop() is some(written) {
+      if replace(edit is_grouped[written], true) { continue }
+      tangle.push(written)
+      if @expected_for[written] is some(at) and other.written_for[at] is some(rival) {
+        waiting.push(rival)
+      }
+
+      if other.expected_for[written] is some(at) and @written_for[at] is some(rival) {
+        waiting.push(rival)
+      }
+    }
+
+    if not tangle.is_empty() { tangles.push(tangle) }
+  }
+
+  tangles
+}
+
 // The positions in the answer that have no partner.
 pub fn Pairing.loose_expected(self) -> List<Size> {
   claim every at, partner in @written_for { result.has(at) == (partner is none) }

@@ -1,0 +1,19 @@
+import ./marking { Kind, mark_words }
+import ./words { read_passage }
+
+type Sample = a | le | la | les | chat | chats | dort
+
+fn words_of(samples: [Sample]) -> List<Word> {
+  read_passage(samples.map(sample => sample.name).join(" ")).words
+}
+
+test "readings are compared by what they would be charged" (
+  text: List<Sample>,
+  answer: List<Sample>,
+) {
+  (written, expected) = (words_of(text), words_of(answer))
+  tally = Texts { written, expected }.tally(align(written, expected).expected_for)
+  marking = mark_words(written, expected)
+  expect tally.mistakes == Kind.all.sum(kind => Int(marking.count(kind)))
+  expect tally.moves == marking.count(:order)
+}
