@@ -237,6 +237,7 @@ fn Texts.weight_as_copy(self, pairing: Pairing, pair: Pair) -> u16 {
 spec fn Texts.is_settled(self, pairing: Pairing, i: Int, j: Int, wanted: Likeness) -> Bool {
   pairing.expected_for[i] is not none
     or pairing.written_for[j] is not none
+    or (wanted.has_same_letters() and @written[i].letters != @expected[j].letters)
     or likeness_of(@written[i], @expected[j]) != wanted
 }
 
@@ -278,7 +279,14 @@ fn Texts.pair_if_alike(
 ) {
   if not 0 <= expected < @expected.size { return }
   pair = Pair { written, expected }
-  if pairing.are_loose(pair) and @likeness(pair) == wanted { pairing.join_if_loose(pair) }
+  if not pairing.are_loose(pair) { return }
+
+  // This saves working out an edit distance, which is most of the time on a badly wrong text.
+  if wanted.has_same_letters() and @written[written].letters != @expected[expected].letters {
+    return
+  }
+
+  if @likeness(pair) == wanted { pairing.join_if_loose(pair) }
 }
 
 // Pairs loose words that stand in the same place between their paired neighbors, however unlike.
