@@ -41,6 +41,10 @@ test "the ways to encode a letter are spelled alike" {
     ("'n", "ŉ"),
     ("XIV", "ⅩⅣ"),
     ("științe", "ştiinţe"),
+    ("smør", "smo\u{338}r"),
+    ("Łódź", "L\u{337}ódź"),
+    ("ķirsis", "k\u{326}irsis"),
+    ("ĵaŭdo", "ȷ\u{302}aŭdo"),
     ("naïf", "naı\u{308}f"),
     ("il", "ı\u{307}l"),
     ("į\u{301}", "į\u{307}\u{301}"),
