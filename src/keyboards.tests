@@ -22,7 +22,12 @@ pub table Piece | ways: Str {
   l_dot         | "l·|ŀ|Ŀ|L•"
   n_apostrophe  | "'n|ŉ|’N"
   oe            | "oe|œ|Œ"
-  o_stroke      | "ø|Ø"
+  o_stroke      | "ø|Ø|o\u{338}|O\u{337}"
+  l_stroke      | "ł|Ł|l\u{337}|L\u{338}"
+  d_stroke      | "đ|Đ|d\u{335}|D\u{336}"
+  h_stroke      | "ħ|Ħ|h\u{335}|H\u{336}"
+  j_circumflex  | "ĵ|Ĵ|j\u{302}|ȷ\u{302}|j\u{307}\u{302}"
+  l_comma       | "ļ|Ļ|l\u{326}|l\u{327}"
   s_comma       | "ș|ş|Ș|s\u{326}|s\u{327}"
   t_comma       | "ț|ţ|Ţ|t\u{326}|t\u{327}"
 }

@@ -74,6 +74,26 @@ test "each way to type a piece is spelled alike between any two neighbors" {
   }
 }
 
+test "any letter that's read as accented can be typed as its base letter and combining marks" {
+  marks = List.filled_by(0x70, at => "{Char.of(u32(0x300 + at)) else panic("not a character")}")
+  for code in 0xc0..0x1f00 {
+    letter = "{Char.of(u32(code)) else panic("there are no surrogates in this range")}"
+    [[base]] = letters(letter) else continue
+    if unicode.nfd(letter) != letter or spellings(letter) == [[base]] { continue }
+
+    // No mark takes a dot away, and a few letters only stand for a letter and its marks.
+    if letter == "ı" or unicode.nfkd(letter) != letter { continue }
+    expect marks.any(mark => spellings("{base}{mark}") == spellings(letter))
+  }
+}
+
+test "a letter that's printed with a comma below may be typed with a comma or a cedilla" {
+  for letter in "ģķļņŗșțĢĶĻŅŖȘȚ".chars {
+    base = unicode.nfd("{letter}")[..1]
+    expect spellings("{base}{each("\u{326}", "\u{327}")}") == spellings("{letter}")
+  }
+}
+
 test "an accent changes the spelling, but not the letters" {
   (accented, plain) = each(
     ("àâäçéèêëîïôùûüÿ", "aaaceeeeiiouuuy"),
