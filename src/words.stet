@@ -76,7 +76,7 @@ fn continues_word(c: Char, previous: Char?, next: Char?) -> Bool {
   if is_middle_dot(c) {
     return next is some(following)
       and spelling_of("{last}").last() == 'l'
-      and spelling_of("{following}").first() == 'l'
+      and without_accents(spelling_of("{following}")).first() == 'l'
   }
 
   starts_word(c) or is_mark(c)
@@ -128,19 +128,32 @@ const cedilla: Char = '\u{327}'
 fn push_usual_form(edit spelling: List<Char>, c: Char) {
   previous = spelling.last()
 
-  // An accent takes the place of an i's dot, so some programs put it on a dotless ı.
+  // An accent takes the place of an i's or a j's dot, so some programs put it on a dotless one.
   if is_mark(c) and previous == 'ı' { spelling[spelling.size - 1] = 'i' }
+  if is_mark(c) and previous == 'ȷ' { spelling[spelling.size - 1] = 'j' }
 
   if c == 'œ' {
     // Most French keyboards have no key for it.
     spelling.extend(['o', 'e'])
-  } else if c == comma_below and previous is some('s' | 't') {
-    // Older Romanian keyboards type ş and ţ for ș and ț.
+  } else if previous is some(letter) and with_stroke(letter, c) is some(struck) {
+    spelling[spelling.size - 1] = struck
+  } else if c == comma_below and previous is some('g' | 'k' | 'l' | 'n' | 'r' | 's' | 't') {
+    // Latvian's commas are stored as cedillas, and so are Romanian's on older keyboards.
     spelling.push(cedilla)
-  } else if not (c == dot_above and spelling.last_where(letter => not is_mark(letter)) == 'i') {
-    // An i has its dot already. The one that's skipped comes from İ, or from Lithuanian's į̇́.
+  } else if not (c == dot_above
+      and spelling.last_where(letter => not is_mark(letter)) is some('i' | 'j')) {
+    // These have a dot already. The one that's skipped comes from İ, or from Lithuanian's į̇́.
     spelling.push(c)
   }
+}
+
+// The combining slashes and bars each come in a short and a long form.
+table with_stroke(letter: Char, mark: Char) -> Char? {
+  'o' | '\u{337}' or '\u{338}' => 'ø'
+  'l' | '\u{337}' or '\u{338}' => 'ł'
+  'd' | '\u{335}' or '\u{336}' => 'đ'
+  'h' | '\u{335}' or '\u{336}' => 'ħ'
+  _   | _                      => none
 }
 
 // In other scripts a mark may be a vowel, or make another letter, so it stays.
