@@ -51,6 +51,8 @@ test "the ways to encode a letter are spelled alike" {
     ("l'eau", "l’eau"),
     ("l'eau", "lʼeau"),
     ("l'eau", "l´eau"),
+    ("l'eau", "l\u{ff40}eau"),
+    ("o‘zbek", "oʻzbek"),
     ("dictée", "\u{feff}dic\u{ad}te\u{200d}\u{301}e"),
   )
   expect spellings(one).size == 1
