@@ -6,7 +6,7 @@ pub table Piece | ways: Str {
   space         | " |\u{a0}|\u{202f}|\u{3000}|\t| \u{200b}"
   hyphen        | "-|‑|－"
   invisible     | "|\u{ad}|\u{feff}|\u{200d}|\u{34f}"
-  apostrophe    | "'|’|‘|ʼ|´|`|′|＇"
+  apostrophe    | "'|’|‘|ʼ|´|`|′|＇|ʻ|ʽ|‛|ʹ|\u{2035}|ˊ|\u{02cb}|\u{ff40}|ꞌ|Ꞌ"
   middle_dot    | "·|\u{387}|•|‧|∙|⋅"
   acute         | "\u{301}|\u{341}"
   dot_below     | "\u{323}"

@@ -140,6 +140,18 @@ test "every precomposed Latin letter is its base letter with an accent" {
   }
 }
 
+test "every full-width character is read as the ASCII one" {
+  for code in 0xff01..0xff5f {
+    wide = "{Char.of(u32(code)) else panic("there are no surrogates in this range")}"
+    narrow = unicode.nfkd(wide)
+    for before in ["", "l"] {
+      for after in ["", "l"] {
+        expect spellings("{before}{wide}{after}") == spellings("{before}{narrow}{after}")
+      }
+    }
+  }
+}
+
 test "every Latin letter is read as the plain characters that Unicode says it stands for" {
   for code in 0x80..0x20000 {
     c = Char.of(u32(code)) else continue
