@@ -88,7 +88,11 @@ fn starts_word(c: Char) -> Bool {
 }
 
 // Keyboards and phones put any of these where an apostrophe is meant.
-fn is_apostrophe(c: Char) -> Bool { c is '\'' | '’' | '‘' | 'ʼ' | '´' | '`' | '′' | '＇' }
+fn is_apostrophe(c: Char) -> Bool {
+  is_punctuation = c is '\'' | '’' | '‘' | '‛' | '´' | '`' | '′' | '\u{2035}' | '＇' | '\u{ff40}'
+  is_letter = c is 'ʼ' | 'ʻ' | 'ʽ' | 'ʹ' | 'ˊ' | '\u{02cb}' | 'ꞌ' | 'Ꞌ'
+  is_punctuation or is_letter
+}
 
 // And any of these where a middle dot is meant.
 fn is_middle_dot(c: Char) -> Bool { c is '·' | '•' | '‧' | '∙' | '⋅' }
