@@ -26,6 +26,13 @@ expect_line 'Score: 17 / 20'
 # The same text from a pipe gets the same report.
 cat text | "$PROGRAM" - answers --order 3 | cmp - report
 
+# Marks that are piled on one letter take time in proportion to their number.
+pile() { awk -v mark="$(printf "$1")" 'BEGIN { for (n = 0; n < 200000; n++) printf "%s", mark }'; }
+echo "a" > answers
+{ printf a; pile '\314\243'; pile '\314\207'; } > text
+timeout 20 "$PROGRAM" text answers > report || { echo "a pile of marks wasn't read"; exit 1; }
+expect_line 'Score: 19.5 / 20'
+
 code=0
 "$PROGRAM" missing answers > report 2> /dev/null || code=$?
 [ "$code" = 2 ] && [ ! -s report ] || { echo "a missing file gave exit code $code"; exit 1; }
