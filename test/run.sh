@@ -26,11 +26,20 @@ expect_line 'Score: 17 / 20'
 # The same text from a pipe gets the same report.
 cat text | "$PROGRAM" - answers --order 3 | cmp - report
 
-# Marks that are piled on one letter take time in proportion to their number.
-pile() { awk -v mark="$(printf "$1")" 'BEGIN { for (n = 0; n < 200000; n++) printf "%s", mark }'; }
+# Reading takes time in proportion to the text, whichever characters are piled on one letter. These
+# are a dot below, a dot above, a comma below, a stroke, a soft hyphen, an apostrophe and ŀ.
+pile() { awk -v c="$(printf "$1")" 'BEGIN { for (n = 0; n < 200000; n++) printf "%s", c }'; }
+piled='\314\243 \314\207 \314\246 \314\270 \302\255 \047 \305\200'
 echo "a" > answers
-{ printf a; pile '\314\243'; pile '\314\207'; } > text
-timeout 20 "$PROGRAM" text answers > report || { echo "a pile of marks wasn't read"; exit 1; }
+for first in $piled; do
+  for second in $piled; do
+    { printf a; pile "$first"; pile "$second"; } > text
+    timeout 20 "$PROGRAM" text answers > report \
+      || { printf 'piles of %s and %s were not read\n' "$first" "$second"; exit 1; }
+  done
+done
+
+{ printf a; pile '\314\243'; pile '\314\207'; } | "$PROGRAM" - answers > report
 expect_line 'Score: 19.5 / 20'
 
 code=0
