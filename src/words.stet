@@ -119,8 +119,18 @@ fn spelling_of(typed: Str) -> List<Char> {
   }
 
   // NFKD takes apart ligatures such as ﬁ and ĳ, and narrows full-width letters.
-  var spelling = List<Char>()
-  for c in unicode.fold_simple(unicode.nfkd(plain)).chars { push_usual_form(edit spelling, c) }
+  var spelling = List<Char>(), is_on_i_or_j = false
+  for c in unicode.fold_simple(unicode.nfkd(plain)).chars {
+    if not is_mark(c) { is_on_i_or_j = c is 'i' | 'j' | 'ı' | 'ȷ' }
+
+    // An accent takes the place of an i's or a j's dot, so some programs put it on a dotless one.
+    if is_mark(c) and spelling.last() == 'ı' { spelling[spelling.size - 1] = 'i' }
+    if is_mark(c) and spelling.last() == 'ȷ' { spelling[spelling.size - 1] = 'j' }
+
+    // These have their dot already. One that's skipped comes from İ, or from Lithuanian's į̇́.
+    if not (c == dot_above and is_on_i_or_j) { push_usual_form(edit spelling, c) }
+  }
+
   spelling
 }
 
@@ -131,11 +141,6 @@ const cedilla: Char = '\u{327}'
 // Handles the letters that keyboards encode in several ways, but that Unicode doesn't call equal.
 fn push_usual_form(edit spelling: List<Char>, c: Char) {
   previous = spelling.last()
-
-  // An accent takes the place of an i's or a j's dot, so some programs put it on a dotless one.
-  if is_mark(c) and previous == 'ı' { spelling[spelling.size - 1] = 'i' }
-  if is_mark(c) and previous == 'ȷ' { spelling[spelling.size - 1] = 'j' }
-
   if c == 'œ' {
     // Most French keyboards have no key for it.
     spelling.extend(['o', 'e'])
@@ -144,9 +149,7 @@ fn push_usual_form(edit spelling: List<Char>, c: Char) {
   } else if c == comma_below and previous is some('g' | 'k' | 'l' | 'n' | 'r' | 's' | 't') {
     // Latvian's commas are stored as cedillas, and so are Romanian's on older keyboards.
     spelling.push(cedilla)
-  } else if not (c == dot_above
-      and spelling.last_where(letter => not is_mark(letter)) is some('i' | 'j')) {
-    // These have a dot already. The one that's skipped comes from İ, or from Lithuanian's į̇́.
+  } else {
     spelling.push(c)
   }
 }
