@@ -9,11 +9,26 @@
   10 words of each other they count as moved. Further apart, as with "son" for "sont" in one
   sentence and the reverse in a later one, each is a misspelling. Words that differ only in their
   accents ("a" and "à") are accent mistakes, unless one move explains both.
+- **Has a word moved to where a look-alike was omitted, or is it that word misspelled?** With "le"
+  for "les" in one place and a "le" missing in another, either reading has two mistakes. Within 10
+  words it's a move. Further apart it's a misspelling, and "le" is shown as omitted, since learners
+  do that far more often. The same goes for an extra "le". If a move makes fewer mistakes, it's a
+  move at any distance, and this goes for look-alikes that have changed places too.
 - **Is an unrelated word extra, or does it stand for a word that's missing nearby?** The text can't
   say, and it's read as standing for one where it can. If the answer repeats words, a learner who
   moved one word, added another and left out a third may then be shown two moves and a misspelling.
 - **Is "col.lecció" another way to type "col·lecció"?** No. A full stop always separates words, since
-  it may be a missing space, so this costs what any split word does.
+  it may be a missing space, so this costs what any split word does, and so does "col-lecció". French
+  "professionnel·le" is one word by the same rule.
+- **Is "peut-être" one word or two?** Two, so moving it costs two order penalties, and "weekend" for
+  "week-end" is two mistakes. If it were one, "peut être" would be two mistakes, where it's now free.
+- **Are different letters that look alike one letter?** No. Ð for Đ, ǝ for ə, a Cyrillic а for a, and
+  "nº" for "n°" are misspellings, though the keyboard may be to blame.
+- **Do capitals count in Turkish and German?** They can, since the language isn't known. I and İ are
+  both read as capitals of i, so "Işık" for "ışık" is an accent mistake. "STRASSE" for "Straße" is a
+  misspelling.
+- **Are symbols words?** No, they're punctuation, and so are fractions and raised digits. "5 $" for
+  "5 €", "¼" for "½" and "m³" for "m²" are free, while "m²" for "m2" is a misspelling.
 
 ## Rules that must always hold
 1. I never lose points for how my keyboard encoded a letter.
@@ -38,9 +53,11 @@
 - A word that's split in two, or two that are run together, is a misspelling plus an extra or an
   omitted word.
 - Numbers are words, so "2" for "deux" is a misspelling unless an answer accepts it.
-- The strokes of ø, ł, đ and ħ, and the missing dot of ı, count as accents. ß isn't ss, and æ isn't ae.
-- ş and ţ are the same as ș and ț. I and İ are both read as capitals of i, even in Turkish.
-  A combining dot on an i or an ı makes a plain i.
+- The strokes of ø, ł, đ and ħ, and the missing dot of ı, count as accents. A stroke may be typed as
+  a combining slash on o or l, or a combining bar on d or h. ß isn't ss, and æ isn't ae.
+- A comma below g, k, l, n, r, s or t is the same as a cedilla, so ş and ţ are ș and ț.
+- An accent on a dotless ı or ȷ is on an i or a j, and a combining dot on any of them adds nothing.
+- The ʻ of Uzbek and Hawaiian is an apostrophe, so it doesn't count at the start or end of a word.
 - Catalan's l·l is part of one word, whether it's typed with ŀ, a middle dot or a look-alike such as •.
   Leaving the dot out is a misspelling. A middle dot anywhere else separates words.
 - ŉ is the same as 'n, and a Roman numeral such as Ⅳ is the same as its letters.

@@ -48,8 +48,8 @@ the report.
   and curly apostrophes.
 - **Other scripts are left out.** Their words are still compared, but a wrong mark on a Greek or
   Cyrillic letter counts as spelling, and a text without spaces isn't split into words.
-- Time grows with the square of the length. For each answer, 500 words take under 0.1 s, and 10,000
-  take up to half a minute and 100 MB.
+- Time grows with the square of the length. For each answer, 500 words take about 0.1 s, and 10,000
+  take about 20 s and 100 MB, or a minute if the text has nothing to do with the answer.
 
 ## What's proved, and what's tested
 Proved, for every run that finishes:
@@ -61,7 +61,7 @@ Proved, for every run that finishes:
   marking against it has one mistake of order and no other, however far the word went and whatever
   words repeat. The learner loses no more than that penalty.
 - No word is marked as extra while a word with the same letters is marked as omitted, even if their
-  accents differ.
+  accents differ. That a moved word isn't taken for a misspelling of another is only tested.
 - Each written word gets one verdict. Each word of the answer is either omitted, once, or has exactly
   one written word standing for it.
 - A word is charged for spelling or accents exactly when it differs in that way from the word that
@@ -79,7 +79,10 @@ The proofs start from words that have been read, and stop at the layout. These a
   decomposition, and drawn texts that are typed in two ways get the same tally and score.
 - **A move among other mistakes.** In drawn dictations it costs at most one order penalty, unless the
   answer repeats words and a word is also taken for a different one. The words that are drawn for this
-  don't resemble each other, so look-alikes such as "son" and "sont" have only fixed examples.
+  don't resemble each other. In one sentence of look-alikes, every move is tried with each kind of
+  other mistake, and they're never more than two mistakes together.
+- **Several moves.** Drawn shuffles of look-alikes have nothing omitted or extra, and just as many
+  mistakes as the fewest moves that would put them right.
 - **The printed report.** Drawn reports are read back, and their marks, tally and score are checked
   against their corrections. The wording, the options and the choice between answers that cost the
   same have fixed examples.
