@@ -17,6 +17,8 @@
 - **Is an unrelated word extra, or does it stand for a word that's missing nearby?** The text can't
   say, and it's read as standing for one where it can. If the answer repeats words, a learner who
   moved one word, added another and left out a third may then be shown two moves and a misspelling.
+  A long run of unrelated words before a right word, with as many omitted after it, is also read as
+  misspellings, and the right word as moved.
 - **Is "col.lecció" another way to type "col·lecció"?** No. A full stop always separates words, since
   it may be a missing space, so this costs what any split word does, and so does "col-lecció". French
   "professionnel·le" is one word by the same rule.
