@@ -1,36 +1,7 @@
 # Notes
 
 ## Open questions
-- **Is a moved word that is also miswritten charged once or twice?** It pays one order penalty for
-  the move, and the spelling or accent penalty that it would have paid in its own place.
-- **Is a quite different word in the right place one mistake or two?** One misspelling, since a
-  learner who writes "o" for "eau" has left nothing out.
-- **Have two look-alike words changed places, or are both misspelled?** The text can't say. Within
-  10 words of each other they count as moved. Further apart, as with "son" for "sont" in one
-  sentence and the reverse in a later one, each is a misspelling. Words that differ only in their
-  accents ("a" and "à") are accent mistakes, unless one move explains both.
-- **Has a word moved to where a look-alike was omitted, or is it that word misspelled?** With "le"
-  for "les" in one place and a "le" missing in another, either reading has two mistakes. Within 10
-  words it's a move. Further apart it's a misspelling, and "le" is shown as omitted, since learners
-  do that far more often. The same goes for an extra "le". If a move makes fewer mistakes, it's a
-  move at any distance, and this goes for look-alikes that have changed places too.
-- **Is an unrelated word extra, or does it stand for a word that's missing nearby?** The text can't
-  say, and it's read as standing for one where it can. If the answer repeats words, a learner who
-  moved one word, added another and left out a third may then be shown two moves and a misspelling.
-  A long run of unrelated words before a right word, with as many omitted after it, is also read as
-  misspellings, and the right word as moved.
-- **Is "col.lecció" another way to type "col·lecció"?** No. A full stop always separates words, since
-  it may be a missing space, so this costs what any split word does, and so does "col-lecció". French
-  "professionnel·le" is one word by the same rule.
-- **Is "peut-être" one word or two?** Two, so moving it costs two order penalties, and "weekend" for
-  "week-end" is two mistakes. If it were one, "peut être" would be two mistakes, where it's now free.
-- **Are different letters that look alike one letter?** No. Ð for Đ, ǝ for ə, a Cyrillic а for a, and
-  "nº" for "n°" are misspellings, though the keyboard may be to blame.
-- **Do capitals count in Turkish and German?** They can, since the language isn't known. I and İ are
-  both read as capitals of i, so "Işık" for "ışık" is an accent mistake. "STRASSE" for "Straße" is a
-  misspelling.
-- **Are symbols words?** No, they're punctuation, and so are fractions and raised digits. "5 $" for
-  "5 €", "¼" for "½" and "m³" for "m²" are free, while "m²" for "m2" is a misspelling.
+None.
 
 ## Rules that must always hold
 1. I never lose points for how my keyboard encoded a letter.
@@ -40,8 +11,15 @@
 4. Each word that I wrote, and each word of the answer, is accounted for exactly once.
 5. If I write an accepted answer, I get full marks.
 6. I lose exactly the teacher's penalties for the mistakes that I'm shown, and never go below zero.
+7. A key gives me exactly the score that I'd get from all of its readings written out as accepted
+   answers.
+8. If I write any reading I get full marks, and if I move one of its words I lose one order penalty
+   at most.
+9. How the key or my text was encoded never changes the report.
 
 ## Other rules
+
+### Marking
 - The penalties choose among the answers, but never change how words are lined up against one.
 - Answers that cost the same are ranked by fewest mistakes, and then by their order in the file.
 - Lines end with LF, CR LF or CR.
@@ -64,3 +42,42 @@
   Leaving the dot out is a misspelling. A middle dot anywhere else separates words.
 - ŉ is the same as 'n, and a Roman numeral such as Ⅳ is the same as its letters.
 - Invisible characters, such as soft hyphens and byte-order marks, are ignored.
+- A moved word that's also miswritten pays one order penalty for the move, and the spelling or accent
+  penalty that it would have paid in its own place.
+- A quite different word in the right place, such as "o" for "eau", is one misspelling.
+- Two look-alike words that have changed places count as moved if they're within 10 words of each
+  other. Further apart, as with "son" for "sont" in one sentence and the reverse in a later one, each
+  is a misspelling. Words that differ only in their accents ("a" and "à") are accent mistakes, unless
+  one move explains both.
+- With "le" for "les" in one place and a "le" missing in another, it's a move within 10 words.
+  Further apart it's a misspelling, and "le" is shown as omitted. The same goes for an extra "le". If
+  a move makes fewer mistakes, it's a move at any distance, and this goes for look-alikes that have
+  changed places too.
+- An unrelated word stands for a word that's missing nearby where it can. If the answer repeats words,
+  a learner who moved one word, added another and left out a third may then be shown two moves and a
+  misspelling. A long run of unrelated words before a right word, with as many omitted after it, is
+  also read as misspellings, and the right word as moved.
+- A full stop always separates words, so "col.lecció" for "col·lecció" costs what any split word does,
+  and so does "col-lecció". French "professionnel·le" is one word by the rule for l·l.
+- "peut-être" is two words, so moving it costs two order penalties, "weekend" for "week-end" is two
+  mistakes, and "peut être" is free.
+- Different letters that look alike stay different. Ð for Đ, ǝ for ə, a Cyrillic а for a, and "nº" for
+  "n°" are misspellings.
+- Capitals can count in Turkish and German. I and İ are both read as capitals of i, so "Işık" for
+  "ışık" is an accent mistake. "STRASSE" for "Straße" is a misspelling.
+- Symbols, fractions and raised digits are punctuation. "5 $" for "5 €", "¼" for "½" and "m³" for "m²"
+  are free, while "m²" for "m2" is a misspelling.
+
+### Keys
+- Readings that cost the same are ranked by fewest mistakes, and then by the earlier form at the first
+  choice where they take different forms, even if those two forms read alike.
+- The number of readings counts every combination, even two that read alike. Choices with the same
+  name count once.
+- Two names are the same if they're the same word, so their accents count. Text with an apostrophe, a
+  hyphen or a space inside it isn't a name, and the `=` after it is punctuation.
+- Only the ASCII `{`, `|`, `}` and `=` are signs. Their full-width forms are punctuation, and so is ≠,
+  even when it's stored as `=` and a combining slash.
+- The white space that's dropped around a form or a name is of any kind, such as a no-break space.
+- A faulty key is refused before the learner's text is read, and only one fault is reported.
+- Without `--key`, the `{`, `|` and `}` that bring the suggestion may be on different lines, and it's
+  printed even if the run is then refused.
