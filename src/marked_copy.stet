@@ -2,7 +2,7 @@
 import printf
 import unicode
 import ./marking { Kind, Mark, Marking }
-import ./words { Passage, Word }
+import ./words { Passage, Word, with_plain_line_ends }
 
 // A word that's both moved and miswritten has two corrections with the same number.
 pub data Correction { number: Size, kind: Kind, advice: Text }
@@ -102,6 +102,6 @@ fn superscript(number: Size) -> Text {
 
 // Keeps the learner's lines, but no control character that could redraw the teacher's screen.
 fn printable(text: Str) -> Text {
-  composed = unicode.nfc(text.trim()).replace("\r\n", "\n").replace("\r", "\n").replace("\t", " ")
+  composed = with_plain_line_ends(unicode.nfc(text.trim())).replace("\t", " ")
   composed.lines().map(line => printf.replace_control_chars(line)).join("\n")
 }

@@ -1,7 +1,7 @@
 // Prices the mistakes, and chooses the accepted answer that costs the learner least.
 import unicode
 import ./marking { Kind, Marking, mark_words }
-import ./words { Word, is_copy, is_within_one_move, read_passage }
+import ./words { Word, is_copy, is_within_one_move, read_passage, with_plain_line_ends }
 
 pub type Points = Decimal(2)
 
@@ -54,10 +54,10 @@ pub data Answer { line_number: Int, words: List<Word> }
 // The file is decomposed before it's split into lines, so that nothing depends on its encoding.
 pub fn read_answers(text: Str) -> List<Answer> { answers_in(unicode.nfd(text)) }
 
-// Each line that has a word on it is one accepted answer. A line ends with LF, CR LF or CR.
+// Each line that has a word on it is one accepted answer.
 fn answers_in(decomposed: Str) -> List<Answer> {
   var answers = List<Answer>()
-  for index, line in decomposed.replace("\r\n", "\n").replace("\r", "\n").lines() {
+  for index, line in with_plain_line_ends(decomposed).lines() {
     words = read_passage(line).words
     if not words.is_empty() { answers.push(Answer { line_number: index + 1, words }) }
   }

@@ -12,6 +12,9 @@ pub data Passage { words: List<Word>, ending: Text }
 
 pub fn read_passage(text: Str) -> Passage { split(unicode.nfd(text)) }
 
+// A line may end with LF, CR LF or CR.
+pub fn with_plain_line_ends(text: Str) -> Text { text.replace("\r\n", "\n").replace("\r", "\n") }
+
 pub spec fn are_same(one: Word, other: Word) -> Bool {
   one.letters == other.letters and one.spelling == other.spelling
 }
@@ -102,7 +105,7 @@ fn is_mark(c: Char) -> Bool {
 }
 
 // Soft hyphens, byte-order marks, zero-width spaces and the like.
-fn is_invisible(c: Char) -> Bool { unicode.is_default_ignorable(c) }
+pub fn is_invisible(c: Char) -> Bool { unicode.is_default_ignorable(c) }
 
 fn is_latin(c: Char) -> Bool { unicode.script(c) is :latin }
 
