@@ -1,8 +1,11 @@
 // Lays out what the command prints.
 import unicode
+import ./key { Key }
 import ./marked_copy { Correction, MarkedCopy }
 import ./marking { Kind }
-import ./scoring { Amount, Assessment, Penalties, Points, best_assessment, read_answers, score }
+import ./scoring {
+  Amount, Assessment, Penalties, Points, best_assessment, best_reading, read_answers, score,
+}
 import ./words { Passage, is_copy, read_passage }
 
 // All that the command prints, given what its two files hold. It's none if there are no answers.
@@ -29,7 +32,14 @@ pub fn mark_dictation(
   written = read_passage(text)
   answers = read_answers(answers_file)
   best = try best_assessment(written.words, answers, penalties)
-  report(written, best, answers.size, penalties, full_marks)
+  report(answer_heading(best, answers.size), written, best, penalties, full_marks)
+}
+
+// All that the command prints with --key.
+pub fn mark_against_key(text: Str, key: Key, penalties: Penalties, full_marks: Amount) -> Text {
+  written = read_passage(text)
+  best = best_reading(written.words, key, penalties)
+  report(key_heading(key), written, best, penalties, full_marks)
 }
 
 // However either file's accents are stored, the report is the same, down to its score.
@@ -49,9 +59,9 @@ pub proof fn encoding_never_shows(
 }
 
 fn report(
+  heading: Str,
   written: Passage,
   best: Assessment,
-  answer_count: Size,
   penalties: Penalties,
   full_marks: Amount,
 ) -> Text {
@@ -60,7 +70,7 @@ fn report(
   claim result.ends_with(score_line(score(full_marks, best.lost), full_marks))
 
   marked = MarkedCopy(written, best.answer.words, best.marking)
-  var sections: List<Text> = [heading(best, answer_count), "{marked.text}\n"]
+  var sections: List<Text> = [heading, "{marked.text}\n"]
   if marked.corrections.is_empty() {
     sections.push("No mistakes.\n")
   } else {
@@ -81,9 +91,14 @@ fn score_line(points: Points, full_marks: Amount) -> Text {
   "Score: {plain(points)} / {plain(full_marks)}\n"
 }
 
-fn heading(best: Assessment, answer_count: Size) -> Text {
+fn answer_heading(best: Assessment, answer_count: Size) -> Text {
   choice = if answer_count > 1 { ", the best of {answer_count}" } else { "" }
   "Marked against the answer on line {best.answer.line_number}{choice}.\n"
+}
+
+fn key_heading(key: Key) -> Text {
+  choice = if key.reading_count > 1 { ", the best of {key.reading_count} readings" } else { "" }
+  "Marked against the key{choice}.\n"
 }
 
 fn correction_list(corrections: [Correction]) -> Text {

@@ -1,4 +1,6 @@
 // Reads the printed report back, as a teacher would, and does the sums again in hundredths.
+import ./drawn_keys { DrawnKey, Snippet }
+import ./key { read_key }
 
 table Sample | text: Str {
   a          | "a"
@@ -42,16 +44,19 @@ fn numbers_in(marked_copy: Str) -> List<Text> {
   digits.words().map(number => "{number}")
 }
 
-fn sections_of(text: Str, answers: Str, prices: [Hundredths], out_of: Hundredths) -> List<Text> {
-  penalties = Penalties {
+fn penalties_of(prices: [Hundredths]) -> Penalties {
+  Penalties {
     spelling: amount(prices[0]),
     accent: amount(prices[1]),
     omitted: amount(prices[2]),
     extra: amount(prices[3]),
     order: amount(prices[4]),
   }
+}
 
-  printed = mark_dictation(text, answers, penalties, amount(out_of)) else panic("no answers")
+fn sections_of(text: Str, answers: Str, prices: [Hundredths], out_of: Hundredths) -> List<Text> {
+  printed =
+    mark_dictation(text, answers, penalties_of(prices), amount(out_of)) else panic("no answers")
   printed.split_text("\n\n").map(section => "{section}")
 }
 
@@ -128,4 +133,54 @@ test "any line of the answers file gets full marks, however the lines end" (
   file = answers.join(each("\n", "\r\n", "\r"))
   sections = sections_of(answers[Int(pick) % answers.size], file, prices, 2000)
   expect sections[2] == "No mistakes." and score_in(sections) == (2000, 2000)
+}
+
+fn sections_with_key(text: Str, key: Str, prices: [Hundredths]) -> List<Text> {
+  printed = mark_against_key(text, read_key(key), penalties_of(prices), 20)
+  printed.split_text("\n\n").map(section => "{section}")
+}
+
+// With so few prices, many readings tie.
+type SmallPrice = Hundredths where it <= 2
+
+type Snippets = List<Snippet> where it.size <= 8
+
+test "a key gives the report that its readings would give as accepted answers" (
+  text: Snippets,
+  key: DrawnKey,
+  small: [SmallPrice; 5],
+) {
+  // The first word keeps a reading from being empty.
+  readings = key.readings().map(reading => "il {reading}")
+  written = "il {text.map(snippet => snippet.text).join(" ")}"
+  prices = small.map(price => Hundredths(price))
+  with_key = sections_with_key(written, "il {key.text()}", prices)
+  choice = if readings.size == 1 { "" } else { ", the best of {readings.size} readings" }
+  expect with_key[0] == "Marked against the key{choice}."
+  expect with_key[1..] == sections_of(written, readings.join("\n"), prices, 2000)[1..]
+}
+
+test "any reading gets full marks, and one of its words moves for one order penalty at most" (
+  key: DrawnKey,
+  prices: [u8; 5],
+  picks: [u8; 3],
+) {
+  (typed, cents) = ("il {key.text()}", prices.map(price => Hundredths(price)))
+  readings = key.readings()
+  reading = "il {readings[Int(picks[0]) % readings.size]}"
+  expect sections_with_key(reading, typed, cents)[2..] == ["No mistakes.", "Score: 20 / 20\n"]
+
+  var words = read_passage(reading).words.map(word => word.shown)
+  moved = words.remove(Int(picks[1]) % words.size)
+  words.insert(Int(picks[2]) % (words.size + 1), moved)
+  expect score_in(sections_with_key(words.join(" "), typed, cents)).0 >= 2000 - cents[4]
+}
+
+test "readings that cost the same go by fewest mistakes, and then by the first choice" {
+  free_accents: List<Hundredths> = [100, 0, 100, 100, 50]
+  expect sections_with_key("cle", `{clé|cle}`, free_accents)[2] == "No mistakes."
+  expect sections_with_key("un chats", `{x=un|des} {x=chat|chats}`, free_accents)[2]
+    == `1  spelling  "chats" should be "chat"`
+  expect sections_with_key("un", `{un|} {deux|} {un|trois} quatre`, free_accents)[2]
+    == `1  omitted  "quatre" is missing`
 }

@@ -1,5 +1,7 @@
 // Prices the mistakes, and chooses the accepted answer that costs the learner least.
+import parallel
 import unicode
+import ./key { Key }
 import ./marking { Kind, Marking, mark_words }
 import ./words { Word, is_copy, is_within_one_move, read_passage, with_plain_line_ends }
 
@@ -117,16 +119,32 @@ pub fn best_assessment(written: [Word], answers: [Answer], penalties: Penalties)
     }
 
     candidate = assess(written, answer, penalties)
-    if best is some(leader) and not candidate.is_better_than(leader) { continue }
+    if best is some(leader) and candidate.rank() >= leader.rank() { continue }
     best = candidate
   }
 
   best
 }
 
-fn Assessment.is_better_than(self, other: Assessment) -> Bool {
-  if @lost != other.lost { return @lost < other.lost }
-  @mistake_count() < other.mistake_count()
+// A reading as an accepted answer, on the line that it would have if they were all written out.
+pub fn reading_as_answer(key: Key, number: Size) -> Answer {
+  Answer { line_number: number + 1, words: read_passage(key.reading(number)).words }
 }
+
+// Every reading is marked in full, since a choice can change how words far from it are lined up.
+// Only the ranks are kept, and the first of the best is marked again.
+pub fn best_reading(written: [Word], key: Key, penalties: Penalties) -> Assessment {
+  claim result.marking.marks.size == written.size
+
+  ranks = parallel.filled_by(key.reading_count, number => {
+    assess(written, reading_as_answer(key, number), penalties).rank()
+  })
+
+  best = ranks.find_min_by(rank => rank) else panic("a key has at least one reading")
+  assess(written, reading_as_answer(key, best), penalties)
+}
+
+// The lower, the better for the learner.
+fn Assessment.rank(self) -> (Points, Int) { (@lost, @mistake_count()) }
 
 pub fn Assessment.mistake_count(self) -> Int { Kind.all.sum(kind => Int(@marking.count(kind))) }
