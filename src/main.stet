@@ -2,7 +2,8 @@
 import cli
 import io
 import system
-import ./report { mark_dictation }
+import ./key { read_key }
+import ./report { mark_against_key, mark_dictation }
 import ./scoring { Amount, Penalties }
 
 // Marks the dictation in TEXT (or - for standard input) against ANSWERS, a file with one accepted
@@ -11,6 +12,7 @@ import ./scoring { Amount, Penalties }
 data Options {
   text: cli.FileOrDash,  // what the learner wrote
   answers: cli.File,     // the accepted answers
+  key: Bool,             // ANSWERS is one passage, with choices such as {clé|clef}
   spelling: Amount = 1,  // penalty for a misspelled word
   accent: Amount = 0.5,  // penalty for a word with wrong or missing accents
   omitted: Amount = 1,   // penalty for an omitted word
@@ -56,8 +58,18 @@ fn main() -> u8 {
         any read_text(text_path) returned text {
           answers_path == options.answers.path()
             and text_path == options.text.path()
-            and mark_dictation(text, answers, options.penalties(), options.out_of) is some(report)
-            and printed == report.bytes
+            and if options.key {
+              printed
+                == mark_against_key(
+                  text,
+                  read_key(answers),
+                  options.penalties(),
+                  options.out_of,
+                ).bytes
+            } else {
+              mark_dictation(text, answers, options.penalties(), options.out_of) is some(report)
+                and printed == report.bytes
+            }
         }
       }
     }
@@ -65,9 +77,17 @@ fn main() -> u8 {
 
   options = cli.read<Options>("dictation") catch e { return cli.report(e) }
   answers = read_text(options.answers.path()) catch e { return refuse(e.message) }
+  key = (if options.key { some(read_key(answers)) } else { none }) catch fault {
+    return refuse(fault.message())
+  }
+
   text = read_text(options.text.path()) catch e { return refuse(e.message) }
-  report = mark_dictation(text, answers, options.penalties(), options.out_of)
-    else return refuse("the file of accepted answers has no words in it")
+  report = if key is some(choices) {
+    mark_against_key(text, choices, options.penalties(), options.out_of)
+  } else {
+    mark_dictation(text, answers, options.penalties(), options.out_of)
+      else return refuse("the file of accepted answers has no words in it")
+  }
 
   io.write_stdout(report) catch e {
     return io.report(3, "dictation: the report is incomplete: {e}")

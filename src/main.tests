@@ -140,3 +140,186 @@ test "input that can't be marked is refused, with no score" with scenarios {
       == refusal("--accent has to be a number with at most 2 decimal places (see --help)")
   })
 }
+
+fn run_with_key(key: Str, text: Str, options: Str = "") -> CommandResult {
+  write_file("key", key)
+  run_command("- key --key {options}".trim(), input: text)
+}
+
+test "a key's paragraphs are one passage" with scenarios {
+  key = "Le vent souffle\r\nsur la mer.\r\n\r\nLes bateaux rentrent au port.\r\n"
+  text = "Le vent souffle sur la mer. Les bateau rentrent au port.\n"
+  expected = """
+    Marked against the key.
+
+    Le vent souffle sur la mer. Les [bateau]¹ rentrent au port.
+
+    1  spelling  "bateau" should be "bateaux"
+
+    Mistake   Count  Each  Lost
+    spelling      1     1     1
+    accent        0   0.5     0
+    omitted       0     1     0
+    extra         0     1     0
+    order         0   0.5     0
+    total         1           1
+
+    Score: 19 / 20
+    """
+  with_example(() => {
+    expect run_with_key(key, text) == CommandResult { stdout: "{expected}\n" }
+  })
+}
+
+test "any reading of a key gets full marks" with scenarios {
+  key = "Je suis allé\{|e} sur l'\{île | ile} avec \{21|vingt et\nun} amis,\navant qu'il \{ne|} pleuve.\n"
+  text = "Je suis allée sur l’ile avec vingt et un amis, avant qu'il pleuve.\n"
+  expected = """
+    Marked against the key, the best of 16 readings.
+
+    Je suis allée sur l’ile avec vingt et un amis, avant qu'il pleuve.
+
+    No mistakes.
+
+    Score: 20 / 20
+    """
+  with_example(() => {
+    expect run_with_key(key, text) == CommandResult { stdout: "{expected}\n" }
+  })
+}
+
+test "a key's best reading is marked as an answer is" with scenarios {
+  key = "Le \{maître|maitre} a perdu sa \{clé|clef} dans la forêt.\nQuel \{événement|évènement} !\n"
+  text = "Le maitre a clef perdu sa dans la foret. Quel evènement !\n"
+  expected = """
+    Marked against the key, the best of 8 readings.
+
+    Le maitre a [clef]¹ perdu sa dans la [foret]². Quel [evènement]³ !
+
+    1  order   "clef" belongs after "sa"
+    2  accent  "foret" should be "forêt"
+    3  accent  "evènement" should be "événement"
+
+    Mistake   Count  Each  Lost
+    spelling      0     1     0
+    accent        2   0.5     1
+    omitted       0     1     0
+    extra         0     1     0
+    order         1   0.5   0.5
+    total         3         1.5
+
+    Score: 18.5 / 20
+    """
+  with_example(() => {
+    expect run_with_key(key, text) == CommandResult { stdout: "{expected}\n" }
+  })
+}
+
+test "choices with the same name have to agree" with scenarios {
+  key = "Je suis \{héros=parti|partie} tôt\net je suis rentré\{Héros=|e} tard, très \{héros=content|contente}.\n"
+  text = "Je suis partie tôt et je suis rentré tard, très contente.\n"
+  expected = """
+    Marked against the key, the best of 2 readings.
+
+    Je suis partie tôt et je suis [rentré]¹ tard, très contente.
+
+    1  spelling  "rentré" should be "rentrée"
+
+    Mistake   Count  Each  Lost
+    spelling      1     1     1
+    accent        0   0.5     0
+    omitted       0     1     0
+    extra         0     1     0
+    order         0   0.5     0
+    total         1           1
+
+    Score: 19 / 20
+    """
+  with_example(() => {
+    expect run_with_key(key, text) == CommandResult { stdout: "{expected}\n" }
+  })
+}
+
+test "the penalties choose among a key's readings" with scenarios {
+  key = "Il a \{vingt et un|21} ans et je crains qu'il \{ne|} parte.\n"
+  text = "Il a ans et je crains qu'il n parte.\n"
+  expected = """
+    Marked against the key, the best of 4 readings.
+
+    Il a […]¹ ans et je crains qu'il [n]² parte.
+
+    1  omitted  "21" is missing
+    2  extra    "n" isn't needed
+
+    Mistake   Count  Each  Lost
+    spelling      0     1     0
+    accent        0   0.5     0
+    omitted       1     1     1
+    extra         1  0.25  0.25
+    order         0   0.5     0
+    total         2        1.25
+
+    Score: 18.75 / 20
+    """
+  with_example(() => {
+    expect run_with_key(key, text, "--extra 0.25") == CommandResult { stdout: "{expected}\n" }
+  })
+}
+
+test "braces and bars in the learner's text are punctuation" with scenarios {
+  with_example(() => {
+    expect run_with_key(`un {deux|2} trois`, `}un {deux|trois`).stdout.ends_with("20 / 20\n")
+    expect run_with_key(`un {deux|2}`, `un {deux|2}`).stdout.ends_with("19 / 20\n")
+  })
+}
+
+test "a faulty key is refused, whatever the learner wrote" with scenarios {
+  (key, message) = each(
+    (
+      "Le petit élève\na perdu sa \{clé|clef dans la forêt\navec son \{maître|maitre}.\n",
+      "line 2 of the key has a choice that isn't closed",
+    ),
+    ("un\n\n\{deux}", "line 3 of the key has a choice with only one form"),
+    ("un|deux", "line 1 of the key has a | outside a choice"),
+    ("un\ndeux}", "line 2 of the key has a } outside a choice"),
+    (`{Héros=un|une}`, `line 1 of the key has the only choice named "Héros"`),
+    (
+      "\{x=un|une}\n\{x=le|la|les}",
+      `line 2 of the key has a choice with 3 forms, but the first that's named "x" has 2`,
+    ),
+    (`{Bonjour|}.`, "the key has a reading with no words in it"),
+    (`{un|1} `.repeat(17), "the key has more than 65536 readings"),
+  )
+  with_example(() => {
+    expect run_with_key(key, "Bonjour.\n") == refusal(message)
+    expect run_command("nowhere key --key") == refusal(message)
+  })
+}
+
+test "no keyboard changes the score against a key" (
+  text: List<Keystroke>,
+  forms: [List<Keystroke>; 3],
+) with scenarios {
+  // The forms stand apart from the other words, since white space at their ends is dropped.
+  keys = [forms.map(on_first_keyboard), forms.map(on_second_keyboard)].map(typed => {
+    "\{œ={typed[0]}|{typed[1]}} fin \{OE={typed[2]}|}"
+  })
+
+  with_example(() => {
+    one = run_with_key(keys[0], on_first_keyboard(text), "--out-of 1000")
+    other = run_with_key(keys[1], on_second_keyboard(text), "--out-of 1000")
+    expect one.exit_code == 0 and one.stdout.lines().last() == other.stdout.lines().last()
+  })
+}
+
+test "the report is the same for a composed and a decomposed key" (
+  text: List<Keystroke>,
+  pieces: [List<Keystroke>; 3],
+) with scenarios {
+  (written, typed) = (on_first_keyboard(text), pieces.map(on_first_keyboard))
+  key = "été {typed[0]}\{é={typed[1]}|}\{É=|{typed[2]}}"
+  with_example(() => {
+    one = run_with_key(unicode.nfc(key), unicode.nfd(written))
+    expect one.exit_code == 0 and run_with_key(unicode.nfd(key), unicode.nfc(written)) == one
+  })
+}
