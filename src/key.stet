@@ -53,6 +53,11 @@ pub fn Fault.message(self) -> Text {
   }
 }
 
+// It has a {, a | and a }, in that order.
+pub fn looks_like_key(text: Str) -> Bool {
+  text.cut('{').1 is some(opened) and opened.cut('|').1 is some(parted) and parted.has('}')
+}
+
 // The key is decomposed first, so that nothing depends on its encoding.
 pub fn read_key(text: Str) -> Key { key_in(unicode.nfd(text)) }
 

@@ -122,3 +122,8 @@ test "any run of signs is read or refused alike, whether it's composed or not" (
   expect fault_in(composed) == fault_in(decomposed)
   if fault_in(composed) is none { expect readings(composed) == readings(decomposed) }
 }
+
+test "a text looks like a key if it has the three signs in order" {
+  expect looks_like_key(each(`{|}`, `} | {a|b} {`, "\{a}\nb|c\n}"))
+  expect not looks_like_key(each("", `{a}`, `a|b}`, `{a|b`, `|{}`, `{}|`, `}|{`))
+}

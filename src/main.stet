@@ -2,7 +2,7 @@
 import cli
 import io
 import system
-import ./key { read_key }
+import ./key { looks_like_key, read_key }
 import ./report { mark_against_key, mark_dictation }
 import ./scoring { Amount, Penalties }
 
@@ -77,6 +77,10 @@ fn main() -> u8 {
 
   options = cli.read<Options>("dictation") catch e { return cli.report(e) }
   answers = read_text(options.answers.path()) catch e { return refuse(e.message) }
+  if not options.key and looks_like_key(answers) {
+    io.print_error("dictation: the answers seem to have choices. If they're a key, add --key")
+  }
+
   key = (if options.key { some(read_key(answers)) } else { none }) catch fault {
     return refuse(fault.message())
   }

@@ -323,3 +323,30 @@ test "the report is the same for a composed and a decomposed key" (
     expect one.exit_code == 0 and run_with_key(unicode.nfd(key), unicode.nfc(written)) == one
   })
 }
+
+test "without --key, a key is read as answers, and the option is suggested" with scenarios {
+  expected = """
+    Marked against the answer on line 1.
+
+    Il a la […]¹ clef.
+
+    1  omitted  "clé" is missing
+
+    Mistake   Count  Each  Lost
+    spelling      0     1     0
+    accent        0   0.5     0
+    omitted       1     1     1
+    extra         0     1     0
+    order         0   0.5     0
+    total         1           1
+
+    Score: 19 / 20
+    """
+  with_example(() => {
+    write_file("answers", "Il a la \{clé|clef}.\n")
+    expect run_command("- answers", input: "Il a la clef.\n") == CommandResult {
+      stdout: "{expected}\n",
+      stderr: "dictation: the answers seem to have choices. If they're a key, add --key\n",
+    }
+  })
+}
