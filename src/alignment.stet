@@ -62,7 +62,8 @@ pub fn align(written: [Word], expected: [Word]) -> Pairing {
   }
 
   texts = Texts { written, expected }
-  draft = line_up(written.size, expected.size, pair => weight_of(texts.likeness(pair)))
+  draft =
+    line_up(written.size, expected.size, weight_of(:same), pair => weight_of(texts.likeness(pair)))
 
   // For a text within one move of the answer, the draft pairs every word but the moved one.
   spec is_nearly_right = is_within_one_move(written, expected)
@@ -218,7 +219,8 @@ fn Texts.redraft(self, edit pairing: Pairing, places: [Size]) {
 
   var meant = copy pairing
   @pair_moved_misspellings(edit meant, places)
-  in_order = line_up(@written.size, @expected.size, pair => @weight_as_copy(meant, pair))
+  in_order =
+    line_up(@written.size, @expected.size, partner_weight, pair => @weight_as_copy(meant, pair))
   if in_order.size <= pairing.in_order().size { return }
 
   pairing = Pairing.new(@written.size, @expected.size)
@@ -226,11 +228,13 @@ fn Texts.redraft(self, edit pairing: Pairing, places: [Size]) {
   @pair_moves(edit pairing, places)
 }
 
+const partner_weight: u16 = 1001
+
 // Any copy of a word's partner will do. The partner itself weighs a little more, to break ties.
 fn Texts.weight_as_copy(self, pairing: Pairing, pair: Pair) -> u16 {
   partner = pairing.expected_for[pair.written] else return 0
-  if partner == pair.expected { return 1001 }
-  if @expected[partner].is_same_as(@expected[pair.expected]) { 1000 } else { 0 }
+  if partner == pair.expected { return partner_weight }
+  if @expected[partner].is_same_as(@expected[pair.expected]) { partner_weight - 1 } else { 0 }
 }
 
 // The two words aren't a pair with this likeness that's still waiting to be made.
@@ -293,7 +297,7 @@ fn Texts.pair_if_alike(
 fn Texts.pair_replacements(self, edit pairing: Pairing) {
   claim pairing.builds_on(old pairing)
 
-  in_order = line_up(@written.size, @expected.size, pair => {
+  in_order = line_up(@written.size, @expected.size, weight_of(:same), pair => {
     if pairing.has(pair) { return weight_of(:same) }
     if pairing.are_loose(pair) { weight_of(@likeness(pair)) } else { 0 }
   })

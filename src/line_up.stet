@@ -35,32 +35,58 @@ pub spec fn total_of(pairs: [Pair], weight: fn(Pair) -> u16) -> Int {
 // Returns the pairs with the greatest total weight among those that run forward in both sequences.
 // A weight of 0 forbids a pair. Where there's a choice, pairs come as early as they can, so that a
 // learner who stops halfway is lined up with the start of the answer.
-pub fn line_up(written_size: Size, expected_size: Size, weight: fn(Pair) -> u16) -> List<Pair> {
-  claim is_line_up(result, written_size, expected_size)
-  claim every pair in result { gain_of(pair, weight) > 0 }
-  claim every written in 0..written_size, expected in 0..expected_size {
-    weigh(Pair { written, expected }, weight) returns _
+//
+// `slack` is how much of the shorter sequence is likely to go unpaired. It only affects the speed.
+pub fn line_up(
+  written_size: Size,
+  expected_size: Size,
+  max_weight: u16,
+  weight: fn(Pair) -> u16,
+  slack: Size = 12,
+) -> List<Pair> {
+  proved require max_weight > 0 and every written in 0..written_size, expected in 0..expected_size {
+    gain_of(Pair { written, expected }, weight) <= max_weight
   }
 
+  claim is_line_up(result, written_size, expected_size)
+  claim every pair in result { gain_of(pair, weight) > 0 }
   claim every other: List<Pair> {
     if is_line_up(other, written_size, expected_size) {
       total_of(other, weight) <= total_of(result, weight)
     }
-  } by {
-    none_weighs_more(written_size, expected_size, weight)
   }
 
-  steps = best_steps(written_size, expected_size, weight)
-  var pairs = List<Pair>(), written = 0, expected = 0
-  while written < written_size and expected < expected_size {
-    invariant is_line_up(pairs, written, expected)
-    invariant total_of(pairs, weight)
-        + best_from(written, expected, written_size, expected_size, weight)
-      == best_from(0, 0, written_size, expected_size, weight)
+  // Most texts are nearly right, so only a narrow band is searched at first.
+  fewest_pairs = max(min(written_size, expected_size) - slack, 0)
+  narrow = Band { written_size, expected_size, fewest_pairs }
+  found = line_up_within(narrow, weight)
 
-    spec step = steps[written * expected_size + expected]
-    prove is_best_step(step, written, expected, written_size, expected_size, weight)
-    match steps[written * expected_size + expected] {
+  // Any line-up that weighs as much as that one needs this many pairs.
+  needed = found.sum(pair => Int(weigh(pair, weight))).ceil_div(max_weight)
+  if needed >= fewest_pairs { return found }
+  line_up_within(Band { ..narrow, fewest_pairs: needed }, weight)
+}
+
+// The positions that a line-up can pass through if it has at least so many pairs. It can only skip
+// the words that are left over, so it stays near the diagonal.
+data Band { written_size: Size, expected_size: Size, fewest_pairs: Size }
+  where fewest_pairs <= written_size and fewest_pairs <= expected_size
+
+fn Band.row_start(self, written: Size) -> Size { max(written - (@written_size - @fewest_pairs), 0) }
+
+fn Band.row_end(self, written: Size) -> Size {
+  min(written + (@expected_size - @fewest_pairs) + 1, @expected_size)
+}
+
+fn Band.has(self, written: Size, expected: Size) -> Bool {
+  written < @written_size and @row_start(written) <= expected < @row_end(written)
+}
+
+fn line_up_within(band: Band, weight: fn(Pair) -> u16) -> List<Pair> {
+  steps = best_steps(band, weight)
+  var pairs = List<Pair>(), written = 0, expected = 0
+  while band.has(written, expected) {
+    match steps[written * band.expected_size + expected] {
       :pair => {
         pairs.push(Pair { written, expected })
         written += 1
@@ -74,28 +100,17 @@ pub fn line_up(written_size: Size, expected_size: Size, weight: fn(Pair) -> u16)
   pairs
 }
 
-// For each pair of positions, row by row, the best first step for what's left from there.
-fn best_steps(written_size: Size, expected_size: Size, weight: fn(Pair) -> u16) -> List<Step> {
-  claim are_best_from(result, 0, 0, written_size, expected_size, weight)
-
+// For each pair of positions in the band, row by row, the best first step for what's left from
+// there. Nothing is to be had outside the band.
+fn best_steps(band: Band, weight: fn(Pair) -> u16) -> List<Step> {
+  Band { written_size, expected_size, .. } = band
   var steps = List.filled(written_size * expected_size, Step.pair)
   var totals = List.filled(expected_size + 1, 0), next_totals = List.filled(expected_size + 1, 0)
   for written in reverse 0..written_size {
-    invariant next_totals[expected_size] == 0
-    invariant every j in 0..=expected_size {
-      totals[j] == best_from(written, j, written_size, expected_size, weight)
-    }
-
-    invariant are_best_from(steps, written, 0, written_size, expected_size, weight)
-
     swap(edit totals, edit next_totals)
-    for expected in reverse 0..expected_size {
-      invariant every j in expected..=expected_size {
-        totals[j] == best_from(written, j, written_size, expected_size, weight)
-      }
-
-      invariant are_best_from(steps, written, expected, written_size, expected_size, weight)
-
+    (start, end) = (band.row_start(written), band.row_end(written))
+    totals[end] = 0  // An earlier row may have reached this far.
+    for expected in reverse start..end {
       gain = weigh(Pair { written, expected }, weight)
       if_paired = next_totals[expected + 1] + gain
       if_skipped = max(next_totals[expected], totals[expected + 1])

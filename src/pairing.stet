@@ -102,5 +102,5 @@ pub fn Pairing.in_order(self) -> List<Pair> {
     prove total_of(other, pair => if @has(pair) { 1 } else { 0 }) == other.size
   }
 
-  line_up(@expected_for.size, @written_for.size, pair => if @has(pair) { 1 } else { 0 })
+  line_up(@expected_for.size, @written_for.size, 1, pair => if @has(pair) { 1 } else { 0 })
 }

@@ -33,9 +33,11 @@ fn Texts.read_moves_first(self, first: Pairing, places: [Size]) -> Pairing {
 
   claim @fit(result, places) and @has_no_loose_twins(result)
 
+  right_weight: u16 = 60_000
+
   // Ties go to the line-up that gives the most other words a place, and then to the first reading.
-  draft = line_up(@written.size, @expected.size, pair => {
-    weight: u16 = if @is_right(pair) { 60_000 } else { 2 }
+  draft = line_up(@written.size, @expected.size, right_weight + 1, pair => {
+    weight: u16 = if @is_right(pair) { right_weight } else { 2 }
     if first.has(pair) { weight + 1 } else { weight }
   })
 
