@@ -254,22 +254,22 @@ fn Texts.pair_nearest(self, edit pairing: Pairing, places: [Size], wanted: Liken
     if (j - places[i]).abs() <= reach { @is_settled(pairing, i, j, wanted) }
   }
 
+  loose = pairing.loose_written()  // Nearly all have a partner.
   for distance in 0..reach + 1 {
     // Every shorter move has been tried, and a word never loses its partner.
     invariant every i in 0..@written.size, j in 0..@expected.size {
       if (j - places[i]).abs() < distance { @is_settled(pairing, i, j, wanted) }
     }
 
-    for written, place in places {
+    for at, written in loose {
       invariant every i in 0..@written.size, j in 0..@expected.size {
-        if (j - places[i]).abs() < distance + if i < written { 1 } else { 0 } {
+        if (j - places[i]).abs() < distance + if loose[..at].has(i) { 1 } else { 0 } {
           @is_settled(pairing, i, j, wanted)
         }
       }
 
-      if pairing.expected_for[written] is not none { continue }  // Nearly all have a partner.
-      @pair_if_alike(edit pairing, written, place + distance, wanted)
-      @pair_if_alike(edit pairing, written, place - distance, wanted)
+      @pair_if_alike(edit pairing, written, places[written] + distance, wanted)
+      @pair_if_alike(edit pairing, written, places[written] - distance, wanted)
     }
   }
 }

@@ -73,14 +73,19 @@ pub fn Pairing.tangles_with(self, other: Pairing) -> List<List<Size>> {
   tangles
 }
 
+// The positions in the learner's text that have no partner.
+pub fn Pairing.loose_written(self) -> List<Size> { loose_in(@expected_for) }
+
 // The positions in the answer that have no partner.
-pub fn Pairing.loose_expected(self) -> List<Size> {
-  claim every at, partner in @written_for { result.has(at) == (partner is none) }
-  claim every at in result { at < @written_for.size }
+pub fn Pairing.loose_expected(self) -> List<Size> { loose_in(@written_for) }
+
+fn loose_in(partners: [Size?]) -> List<Size> {
+  claim every at, partner in partners { result.has(at) == (partner is none) }
+  claim every at in result { at < partners.size }
   claim every at in 1..result.size { result[at - 1] < result[at] }
 
   var loose = List<Size>()
-  for at, partner in @written_for {
+  for at, partner in partners {
     if partner is none { loose.push(at) }
   }
 
