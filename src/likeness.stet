@@ -20,11 +20,20 @@ pub fn likeness_of(one: Word, other: Word) -> Likeness {
   }
 
   longer = max(one.letters.size, other.letters.size)
-  shorter = min(one.letters.size, other.letters.size)
-  if 2 * (longer - shorter) > longer { return :unlike }  // The lengths alone settle it.
+  if 2 * fewest_edits(one, other) > longer { return :unlike }  // This settles nearly every pair.
 
   edits = edit_distance(one.letters, other.letters)
   if 2 * edits < longer { :close } else if 2 * edits == longer { :halfway } else { :unlike }
+}
+
+// The edit distance is no less than this. Of the longer word's length, only the letters that can be
+// kept are free, and a word can't keep a letter that the other lacks.
+fn fewest_edits(one: Word, other: Word) -> Int {
+  kept = min(
+    one.letters.size - (one.letter_bits & ~other.letter_bits).count_ones(),
+    other.letters.size - (other.letter_bits & ~one.letter_bits).count_ones(),
+  )
+  max(one.letters.size, other.letters.size) - kept
 }
 
 // The fewest letters to add, drop, replace or swap with a neighbor, to turn one word into the

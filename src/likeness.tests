@@ -41,3 +41,19 @@ test "the edit distance matches its definition" (one: ShortWord, other: ShortWor
   to = other.map(letter => letter.char)
   expect edit_distance(from, to) == slow_distance(from, to)
 }
+
+// 3 and s share a bit.
+table Character | text: Str {
+  a             | "a"
+  b             | "b"
+  c             | "c"
+  s             | "s"
+  three         | "3"
+}
+
+type Typed = List<Character> where 1 <= it.size <= 8
+
+test "the quick estimate is never above the edit distance" (first: Typed, second: Typed) {
+  words = [first, second].map(typed => read_passage(typed.map(c => c.text).join("")).words[0])
+  expect fewest_edits(words[0], words[1]) <= edit_distance(words[0].letters, words[1].letters)
+}

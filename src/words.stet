@@ -6,6 +6,7 @@ pub data Word {
   shown: Text,           // The word with its capitals, for the report.
   spelling: List<Char>,  // The word in lower case, with each accent after its letter.
   letters: List<Char>,   // The spelling without its accents.
+  letter_bits: u64,      // A bit for each of those letters. Different letters may share one.
 }
 
 pub data Passage { words: List<Word>, ending: Text }
@@ -111,7 +112,10 @@ fn is_latin(c: Char) -> Bool { unicode.script(c) is :latin }
 
 fn Word.new(take before: Text, typed: Str) -> Word {
   spelling = spelling_of(typed)
-  Word { before, shown: unicode.nfc(typed), letters: without_accents(spelling), spelling }
+  letters = without_accents(spelling)
+  var letter_bits: u64 = 0
+  for letter in letters { letter_bits |= u64(1) << (Int(letter) % 64) }
+  Word { before, shown: unicode.nfc(typed), spelling, letters, letter_bits }
 }
 
 fn spelling_of(typed: Str) -> List<Char> {
