@@ -257,11 +257,13 @@ fn Texts.pair_nearest(self, edit pairing: Pairing, places: [Size], wanted: Liken
   loose = pairing.loose_written()  // Nearly all have a partner.
   for distance in 0..reach + 1 {
     // Every shorter move has been tried, and a word never loses its partner.
+    invariant pairing.builds_on(old pairing)
     invariant every i in 0..@written.size, j in 0..@expected.size {
       if (j - places[i]).abs() < distance { @is_settled(pairing, i, j, wanted) }
     }
 
     for at, written in loose {
+      invariant pairing.builds_on(old pairing)
       invariant every i in 0..@written.size, j in 0..@expected.size {
         if (j - places[i]).abs() < distance + if loose[..at].has(i) { 1 } else { 0 } {
           @is_settled(pairing, i, j, wanted)
@@ -281,6 +283,9 @@ fn Texts.pair_if_alike(
   expected: Int,
   wanted: Likeness,
 ) {
+  claim pairing.builds_on(old pairing)
+  claim if 0 <= expected < @expected.size { @is_settled(pairing, written, expected, wanted) }
+
   if not 0 <= expected < @expected.size { return }
   pair = Pair { written, expected }
   if not pairing.are_loose(pair) { return }

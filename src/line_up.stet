@@ -44,9 +44,7 @@ pub fn line_up(
   weight: fn(Pair) -> u16,
   slack: Size = 12,
 ) -> List<Pair> {
-  proved require max_weight > 0 and every written in 0..written_size, expected in 0..expected_size {
-    gain_of(Pair { written, expected }, weight) <= max_weight
-  }
+  proved require max_weight > 0 and is_max_weight(max_weight, written_size, expected_size, weight)
 
   claim is_line_up(result, written_size, expected_size)
   claim every pair in result { gain_of(pair, weight) > 0 }
@@ -63,6 +61,11 @@ pub fn line_up(
 
   // Any line-up that weighs as much as that one needs this many pairs.
   needed = found.sum(pair => Int(weigh(pair, weight))).ceil_div(max_weight)
+  proof heavy_needs_pairs(written_size, expected_size, max_weight, weight)
+  prove needed <= found.size <= min(written_size, expected_size) by {
+    fits_from(found, 0, 0, written_size, expected_size)
+  }
+
   if needed >= fewest_pairs { return found }
   line_up_within(Band { ..narrow, fewest_pairs: needed }, weight)
 }
@@ -83,9 +86,27 @@ fn Band.has(self, written: Size, expected: Size) -> Bool {
 }
 
 fn line_up_within(band: Band, weight: fn(Pair) -> u16) -> List<Pair> {
+  claim is_line_up(result, band.written_size, band.expected_size)
+  claim every pair in result { gain_of(pair, weight) > 0 }
+  claim every other: List<Pair> {
+    if is_line_up(other, band.written_size, band.expected_size)
+        and count_of(other, weight) >= band.fewest_pairs {
+      total_of(other, weight) <= total_of(result, weight)
+    }
+  } by {
+    none_weighs_more(band, weight)
+  }
+
   steps = best_steps(band, weight)
   var pairs = List<Pair>(), written = 0, expected = 0
   while band.has(written, expected) {
+    invariant is_line_up(pairs, written, expected)
+    invariant written <= band.written_size and expected <= band.expected_size
+    invariant total_of(pairs, weight) + best_from(written, expected, band, weight)
+      == best_from(0, 0, band, weight)
+
+    spec step = steps[written * band.expected_size + expected]
+    prove is_best_step(step, written, expected, band, weight)
     match steps[written * band.expected_size + expected] {
       :pair => {
         pairs.push(Pair { written, expected })
@@ -103,14 +124,28 @@ fn line_up_within(band: Band, weight: fn(Pair) -> u16) -> List<Pair> {
 // For each pair of positions in the band, row by row, the best first step for what's left from
 // there. Nothing is to be had outside the band.
 fn best_steps(band: Band, weight: fn(Pair) -> u16) -> List<Step> {
+  claim are_best_from(result, 0, 0, band, weight)
+
   Band { written_size, expected_size, .. } = band
   var steps = List.filled(written_size * expected_size, Step.pair)
   var totals = List.filled(expected_size + 1, 0), next_totals = List.filled(expected_size + 1, 0)
   for written in reverse 0..written_size {
+    invariant totals.size == expected_size + 1 and next_totals.size == expected_size + 1
+    invariant every j in 0..band.row_start(written) { next_totals[j] == 0 }
+    invariant every j in 0..=band.row_end(written) {
+      totals[j] == best_from(written, j, band, weight)
+    }
+
+    invariant are_best_from(steps, written, 0, band, weight)
+
     swap(edit totals, edit next_totals)
     (start, end) = (band.row_start(written), band.row_end(written))
     totals[end] = 0  // An earlier row may have reached this far.
     for expected in reverse start..end {
+      invariant every j in 0..start { totals[j] == 0 }
+      invariant every j in expected..=end { totals[j] == best_from(written, j, band, weight) }
+      invariant are_best_from(steps, written, expected, band, weight)
+
       gain = weigh(Pair { written, expected }, weight)
       if_paired = next_totals[expected + 1] + gain
       if_skipped = max(next_totals[expected], totals[expected + 1])

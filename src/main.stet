@@ -59,13 +59,11 @@ fn main() -> u8 {
           answers_path == options.answers.path()
             and text_path == options.text.path()
             and if options.key {
-              printed
-                == mark_against_key(
-                  text,
-                  read_key(answers),
-                  options.penalties(),
-                  options.out_of,
-                ).bytes
+              any read_key(key_file) returned key {
+                key_file == answers
+                  and printed
+                    == mark_against_key(text, key, options.penalties(), options.out_of).bytes
+              }
             } else {
               mark_dictation(text, answers, options.penalties(), options.out_of) is some(report)
                 and printed == report.bytes
