@@ -1,6 +1,6 @@
 // Lays out what the command prints.
 import unicode
-import ./key { Key }
+import ./key { Key, read_key }
 import ./marked_copy { Correction, MarkedCopy }
 import ./marking { Kind }
 import ./scoring {
@@ -37,6 +37,20 @@ pub fn mark_dictation(
 
 // All that the command prints with --key.
 pub fn mark_against_key(text: Str, key: Key, penalties: Penalties, full_marks: Amount) -> Text {
+  claim result.ends_with(
+    score_line(
+      score(full_marks, best_reading(read_passage(text).words, key, penalties).lost),
+      full_marks,
+    )
+  )
+
+  // Any reading gets full marks, whatever the penalties are.
+  claim every number in 0..key.reading_count {
+    if is_copy(read_passage(text).words, read_passage(key.reading(number)).words) {
+      result.ends_with(score_line(full_marks, full_marks))
+    }
+  }
+
   written = read_passage(text)
   best = best_reading(written.words, key, penalties)
   report(key_heading(key), written, best, penalties, full_marks)
@@ -56,6 +70,24 @@ pub proof fn encoding_never_shows(
 
   claim mark_dictation(text, answers, penalties, full_marks)
     == mark_dictation(same_text, same_answers, penalties, full_marks)
+}
+
+// The same goes for a key.
+pub proof fn encoding_never_shows_with_key(
+  text: Str,
+  same_text: Str,
+  key: Str,
+  same_key: Str,
+  penalties: Penalties,
+  full_marks: Amount,
+) {
+  require unicode.nfd(text) == unicode.nfd(same_text)
+  require unicode.nfd(key) == unicode.nfd(same_key)
+
+  claim if read_key(key) returns one and read_key(same_key) returns other {
+    mark_against_key(text, one, penalties, full_marks)
+      == mark_against_key(same_text, other, penalties, full_marks)
+  }
 }
 
 fn report(

@@ -1,6 +1,5 @@
 // Reads the printed report back, as a teacher would, and does the sums again in hundredths.
 import ./drawn_keys { DrawnKey, Snippet }
-import ./key { read_key }
 
 table Sample | text: Str {
   a          | "a"

@@ -134,7 +134,20 @@ pub fn reading_as_answer(key: Key, number: Size) -> Answer {
 // Every reading is marked in full, since a choice can change how words far from it are lined up.
 // Only the ranks are kept, and the first of the best is marked again.
 pub fn best_reading(written: [Word], key: Key, penalties: Penalties) -> Assessment {
-  claim result.marking.marks.size == written.size
+  claim result.marking.marks.size == written.size and result.lost >= 0
+  claim result.marking == mark_words(written, result.answer.words)
+    and result.lost == penalties.total(result.marking)
+  claim any number in 0..key.reading_count { result.answer == reading_as_answer(key, number) }
+
+  // No reading would have cost the learner less.
+  claim every number in 0..key.reading_count {
+    result.lost <= penalties.total(mark_words(written, reading_as_answer(key, number).words))
+  }
+
+  // Writing a reading costs nothing, and moving one of its words costs one penalty at most.
+  claim every number in 0..key.reading_count {
+    is_fair(result.lost, written, reading_as_answer(key, number).words, penalties)
+  }
 
   ranks = parallel.filled_by(key.reading_count, number => {
     assess(written, reading_as_answer(key, number), penalties).rank()
@@ -142,6 +155,31 @@ pub fn best_reading(written: [Word], key: Key, penalties: Penalties) -> Assessme
 
   best = ranks.find_min_by(rank => rank) else panic("a key has at least one reading")
   assess(written, reading_as_answer(key, best), penalties)
+}
+
+// A key costs the learner just what its readings would cost as accepted answers.
+pub proof fn key_costs_what_its_readings_do(
+  written: [Word],
+  key: Key,
+  answers: [Answer],
+  penalties: Penalties,
+) {
+  require answers.size == key.reading_count
+  require every number, answer in answers { answer == reading_as_answer(key, number) }
+
+  claim if best_assessment(written, answers, penalties) returns listed
+      and best_reading(written, key, penalties) returns chosen {
+    listed is some(best) and best.lost == chosen.lost
+  }
+
+  if best_assessment(written, answers, penalties) returns listed
+      and best_reading(written, key, penalties) returns chosen {
+    prove answers.has(chosen.answer)
+    prove listed is some(best) and best.lost <= chosen.lost
+    prove every answer in answers {
+      chosen.lost <= penalties.total(mark_words(written, answer.words))
+    }
+  }
 }
 
 // The lower, the better for the learner.
