@@ -1,0 +1,79 @@
+#!/bin/sh
+# Runs the built program, $PROGRAM, on keys of full size. It starts in an empty folder.
+set -eu
+
+expect_line() {
+  grep -qx -- "$1" report || { echo "expected the line '$1', but got:"; tail -12 report; exit 1; }
+}
+
+# 160 words with twelve two-way choices, and a copy with a dozen mistakes.
+cat > key <<'END'
+Le {maître|maitre} d'école est arrivé de bonne heure ce matin, car il avait perdu sa {clé|clef}
+la veille au soir. Il a traversé la cour, longé le mur du jardin et cherché sous le banc où les
+enfants prennent leur {goûter|gouter}. Quel {événement|évènement} pour le village !
+
+Je suis {moi=parti|partie} l'aider avec {21|vingt et un} camarades, avant qu'il {ne|} pleuve.
+Nous avons fouillé la {boîte|boite} aux lettres, le panier des {oignons|ognons} et même la mare
+aux {nénuphars|nénufars}. Le vent soufflait sur les toits, les feuilles tombaient des grands
+arbres et les oiseaux se cachaient dans la haie. Personne ne voulait rentrer sans avoir trouvé.
+
+Vers midi, une petite fille a vu briller quelque chose près de la fontaine, sur l'{île|ile} du
+parc. Elle a couru, elle a crié, et tout le monde est venu voir. Ce jour d'{août|aout}, je suis
+{moi=rentré|rentrée} très tard à la maison, sans un seul regret, et toute la famille
+m'attendait devant la porte avec un sourire de soulagement.
+END
+cat > text <<'END'
+Le maitre d'ecole est arriver de bonne heure ce matin, car il avait perdu sa clef
+la veille au soir. Il a traversé la cours, longé le mur du jardin et cherché sous le banc ou les
+enfants prenne leur gouter. Quel évènement pour le village !
+
+Je suis partie l'aider avec vingt et un camarades, avant qu'il pleuve.
+Nous avons fouillé la boite aux lettres, le panier des oignons et la mare même
+aux nénufars. Le vent soufflait sur les toits, les feuilles tombait des
+arbres et les oiseaux ce cachaient dans la haie. Personne ne voulait pas rentrer sans avoir trouvé.
+
+Vers midi, une petite fille a vu briller quelque chose près de la fontaine, sur l'ile du
+parc. Elle a couru, elle a crié, et tout le monde est venu voir. Ce jour d'aout, je suis
+rentré très tard a la maison, sans un seul regret, et toute la famille m'attendait devant la porte
+avec un sourire de soulagement.
+END
+
+# The gate shares its machine, so it allows longer than slow/key_times.sh does.
+timeout "${SECONDS_PER_COPY:-20}" "$PROGRAM" text key --key > report \
+  || { echo "the copy wasn't marked in time"; exit 1; }
+expect_line 'Marked against the key, the best of 4096 readings.'
+expect_line 'total        12          10'
+expect_line 'Score: 10 / 20'
+
+# Written out as accepted answers, the readings give the same report below its first line.
+tr '\n' ' ' < key | awk -F '[{}]' '{
+  for (number = 0; number < 4096; number++) {
+    reading = $1; bit = 4096; named = -1
+    for (field = 2; field < NF; field += 2) {
+      choice = $field
+      is_named = sub(/^moi=/, "", choice)
+      if (is_named && named >= 0) form = named; else { bit /= 2; form = int(number / bit) % 2 }
+      if (is_named) named = form
+      split(choice, forms, "|")
+      reading = reading forms[form + 1] $(field + 1)
+    }
+    print reading
+  }
+}' > answers
+"$PROGRAM" text answers | tail -n +2 > written_out
+tail -n +2 report | cmp - written_out
+
+# The most readings that a key may have. The learner wrote the last, and moved one word.
+awk 'BEGIN { for (n = 1; n <= 16; n++) printf "{clé%d|clef%d}\n", n, n }' > key
+awk 'BEGIN { for (n = 2; n <= 16; n++) printf "clef%d ", n; print "clef1" }' > text
+"$PROGRAM" text key --key > report
+expect_line 'Marked against the key, the best of 65536 readings.'
+expect_line '1  order  "clef1" belongs at the start'
+expect_line 'Score: 19.5 / 20'
+
+# A key with far more is refused at once.
+awk 'BEGIN { for (n = 1; n <= 100000; n++) print "{un|1}" }' > key
+code=0
+timeout 20 "$PROGRAM" text key --key > report 2> message || code=$?
+[ "$code" = 2 ] && [ ! -s report ] && grep -q 65536 message \
+  || { echo "too many readings gave exit code $code"; exit 1; }
