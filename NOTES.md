@@ -78,6 +78,7 @@ None.
 - Only the ASCII `{`, `|`, `}` and `=` are signs. Their full-width forms are punctuation, and so is ≠,
   even when it's stored as `=` and a combining slash.
 - The white space that's dropped around a form or a name is of any kind, such as a no-break space.
+- The message for too many readings gives the limit, 65536, and not the key's own count.
 - A faulty key is refused before the learner's text is read, and only one fault is reported.
 - Without `--key`, the `{`, `|` and `}` that bring the suggestion may be on different lines, and it's
   printed even if the run is then refused.

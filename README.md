@@ -29,14 +29,70 @@ Build it with `stet release -o out/dictation`, and then:
     Score: 15.5 / 20
 
 The first file is the learner's text, or `-` for standard input. The second has **one whole accepted
-answer on each line**. Both must be UTF-8. The teacher's penalties are options, shown here with
-their defaults. Each is a number from 0 to 1000000, with at most two decimal places.
+answer on each line**, unless it's a key (see below). Both must be UTF-8. The teacher's penalties are
+options, shown here with their defaults. Each is a number from 0 to 1000000, with at most two decimal
+places.
 
     out/dictation examples/learner.txt examples/answers.txt \
       --spelling 1 --accent 0.5 --omitted 1 --extra 1 --order 0.5 --out-of 20
 
 It exits with 0 whatever the score, with 2 if it can't use its input, and with 3 if it can't write
 the report.
+
+## A key with choices
+With `--key`, the second file is the passage written once, and a line break counts as a space. This
+is examples/key.txt:
+
+    Hier, le petit élève a perdu sa {clé|clef} dans la forêt.
+
+    Je suis {moi=parti|partie} la chercher sur l'{île|ile}, avant qu'il {ne|} pleuve,
+    et je suis rentré{moi=|e} très tard.
+
+A *reading* is the key with each choice replaced by one of its forms, and each reading is an accepted
+answer. The one that loses the fewest points is used. Ties go to the fewest mistakes, and then to the
+earlier form.
+
+    $ out/dictation examples/key_learner.txt examples/key.txt --key
+    Marked against the key, the best of 16 readings.
+
+    Hier, le petit élève a perdu sa clef dans la [foret]¹.
+    Je suis [partie]² la chercher sur l'ile, avant qu'il pleuve, et je suis rentré très tard.
+
+    1  accent    "foret" should be "forêt"
+    2  spelling  "partie" should be "parti"
+
+    Mistake   Count  Each  Lost
+    spelling      1     1     1
+    accent        1   0.5   0.5
+    omitted       0     1     0
+    extra         0     1     0
+    order         0   0.5     0
+    total         2         1.5
+
+    Score: 18.5 / 20
+
+- A choice has two or more forms. A form may be several words, part of a word or nothing, and white
+  space at either end of it is dropped.
+- Choices that begin with the same name and `=` must agree: all take their first form, or all their
+  second, and so on. A name is letters and digits, and its capitals don't count.
+- A key is refused, with the line at fault, if it has a choice that isn't closed or has one form, a
+  `|` or `}` outside a choice, a name that's used once, or choices of one name with different numbers
+  of forms. It's also refused if a reading has no words, or if there are more than 65536 readings.
+- Without `--key`, answers that have a `{`, a `|` and a `}` in that order are marked as usual, and a
+  line on standard error suggests the option.
+
+Every reading is marked, on all of the machine's cores, so each two-way choice doubles the time.
+Choices that share a name count as one. These times are for 160 words on four cores, and one core
+takes four times as long. slow/key_times.sh runs the first and the last.
+
+| Readings | The learner's text | Time |
+|-|-|-|
+| 4096 (twelve choices) | has a dozen mistakes | 0.6 to 0.9 s |
+| 4096 | has nothing to do with the key | 6 s |
+| 65536 (the most) | has a dozen mistakes | 10 to 15 s |
+| 65536 | has nothing to do with the key | about 2 minutes, **the slowest case** |
+
+A longer passage or text takes longer, by up to the square of its length.
 
 ## How it marks
 - The score is full marks less the penalties, and never below zero.
@@ -48,18 +104,22 @@ the report.
   and curly apostrophes.
 - **Other scripts are left out.** Their words are still compared, but a wrong mark on a Greek or
   Cyrillic letter counts as spelling, and a text without spaces isn't split into words.
-- Time grows with the square of the length. For each answer, 500 words take about 0.1 s, and 10,000
-  take about 20 s and 100 MB, or a minute if the text has nothing to do with the answer.
+- Time grows with the square of the length. For each answer, 500 words take under 0.1 s, and 10,000
+  take about 1 s and 100 MB, or 20 s if the text has nothing to do with the answer.
 
 ## What's proved, and what's tested
 Proved, for every run that finishes:
 - **Encoding.** If either file is replaced by one with the same Unicode decomposition (NFD), the
-  whole report stays the same, score included.
+  whole report stays the same, score included. That goes for a key too, though it's only tested
+  that a key is refused in both encodings or in neither.
 - **An accepted answer gets full marks.** If the words that were read from the text are those of any
   answer, the report ends with full marks, whatever the penalties are.
 - **One moved word costs one order penalty.** If that's the only difference from an answer, the
   marking against it has one mistake of order and no other, however far the word went and whatever
   words repeat. The learner loses no more than that penalty.
+- **A key costs what its readings do.** The learner loses exactly the points that they'd lose with
+  the words of each reading as an accepted answer. So any reading gets full marks, and moving one of
+  its words loses one order penalty at most. Working out the readings is only tested.
 - No word is marked as extra while a word with the same letters is marked as omitted, even if their
   accents differ. That a moved word isn't taken for a misspelling of another is only tested.
 - Each written word gets one verdict. Each word of the answer is either omitted, once, or has exactly
@@ -75,6 +135,9 @@ The proofs start from words that have been read, and stop at the layout. These a
 - **Reading.** Splitting a text into words and a file into answers, and telling letters from accents.
   Drawn lines of any text get full marks against themselves. The decomposition comes from a library,
   and is tested on every precomposed Latin letter.
+- **A key's readings and faults.** Drawn keys are compared with a slow list of their readings, and
+  their reports with those that the readings give in a file of answers, ties included. So is one key
+  of 160 words and 4096 readings. The faults and their lines have fixed examples.
 - **The equivalences beyond NFD.** Every Latin character is compared with its compatibility
   decomposition, and drawn texts that are typed in two ways get the same tally and score.
 - **A move among other mistakes.** In drawn dictations it costs at most one order penalty, unless the

@@ -5,6 +5,8 @@ import ./keyboards { Keystroke, on_first_keyboard, on_second_keyboard }
 
 const example_text: [u8] = embed "../examples/learner.txt"
 const example_answers: [u8] = embed "../examples/answers.txt"
+const example_key: [u8] = embed "../examples/key.txt"
+const example_key_text: [u8] = embed "../examples/key_learner.txt"
 
 fn with_example(scene: fn()) {
   scenarios.run(main, autostart: false, () => {
@@ -144,6 +146,33 @@ test "input that can't be marked is refused, with no score" with scenarios {
 fn run_with_key(key: Str, text: Str, options: Str = "") -> CommandResult {
   write_file("key", key)
   run_command("- key --key {options}".trim(), input: text)
+}
+
+test "the example key is marked and scored" with scenarios {
+  expected = """
+    Marked against the key, the best of 16 readings.
+
+    Hier, le petit élève a perdu sa clef dans la [foret]¹.
+    Je suis [partie]² la chercher sur l'ile, avant qu'il pleuve, et je suis rentré très tard.
+
+    1  accent    "foret" should be "forêt"
+    2  spelling  "partie" should be "parti"
+
+    Mistake   Count  Each  Lost
+    spelling      1     1     1
+    accent        1   0.5   0.5
+    omitted       0     1     0
+    extra         0     1     0
+    order         0   0.5     0
+    total         2         1.5
+
+    Score: 18.5 / 20
+    """
+  with_example(() => {
+    write_file("key", example_key)
+    expect run_command("- key --key", input: example_key_text)
+      == CommandResult { stdout: "{expected}\n" }
+  })
 }
 
 test "a key's paragraphs are one passage" with scenarios {
