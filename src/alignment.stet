@@ -114,8 +114,6 @@ fn Texts.pair_same_letters(self, draft: [Pair]) -> Pairing {
 
   var pairing = Pairing.new(@written.size, @expected.size)
   for at, pair in draft {
-    invariant pairing.expected_for.size == @written.size
-      and pairing.written_for.size == @expected.size
     invariant every k in at..draft.size {
       pairing.expected_for[draft[k].written] is none
         and pairing.written_for[draft[k].expected] is none
@@ -256,14 +254,15 @@ fn Texts.pair_nearest(self, edit pairing: Pairing, places: [Size], wanted: Liken
 
   loose = pairing.loose_written()  // Nearly all have a partner.
   for distance in 0..reach + 1 {
-    // Every shorter move has been tried, and a word never loses its partner.
+    // A word never loses its partner.
     invariant pairing.builds_on(old pairing)
+
+    // Every shorter move has been tried.
     invariant every i in 0..@written.size, j in 0..@expected.size {
       if (j - places[i]).abs() < distance { @is_settled(pairing, i, j, wanted) }
     }
 
     for at, written in loose {
-      invariant pairing.builds_on(old pairing)
       invariant every i in 0..@written.size, j in 0..@expected.size {
         if (j - places[i]).abs() < distance + if loose[..at].has(i) { 1 } else { 0 } {
           @is_settled(pairing, i, j, wanted)

@@ -101,7 +101,6 @@ fn line_up_within(band: Band, weight: fn(Pair) -> u16) -> List<Pair> {
   var pairs = List<Pair>(), written = 0, expected = 0
   while band.has(written, expected) {
     invariant is_line_up(pairs, written, expected)
-    invariant written <= band.written_size and expected <= band.expected_size
     invariant total_of(pairs, weight) + best_from(written, expected, band, weight)
       == best_from(0, 0, band, weight)
 

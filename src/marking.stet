@@ -75,8 +75,6 @@ pub fn mark_words(written: [Word], expected: [Word]) -> Marking {
         and (every pair in run { stands_for(result.marks[pair.written], pair.expected) }) {
       run.size <= result.marks.count(is_in_place)
     }
-  } by {
-    prove align(written, expected).has_in_order(run)
   }
 
   // A copy of the answer has no mistakes.

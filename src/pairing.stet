@@ -104,6 +104,7 @@ pub fn Pairing.in_order(self) -> List<Pair> {
   claim every other: List<Pair> {
     if @has_in_order(other) { other.size <= result.size }
   } by {
+    // Each pair weighs 1, so the heaviest line-up is the longest.
     prove total_of(other, pair => if @has(pair) { 1 } else { 0 }) == other.size
   }
 

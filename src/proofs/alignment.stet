@@ -100,6 +100,7 @@ proof fn shape_of(pairs: [Pair], n: Int) {
     spreads_out(pairs, written_gap(pairs), k)
   }
 
+  // The same goes for the answer's side.
   prove every k in expected_gap(pairs)..pairs.size { pairs[k].expected > k } by {
     spreads_out(pairs, expected_gap(pairs), k)
   }
@@ -195,8 +196,6 @@ proof fn draft_is_exact(texts: Texts, draft: [Pair], weight: fn(Pair) -> u16) {
   // A match weighs 100 for each pair, and the draft weighs no less.
   prove every other: List<Pair> {
     if texts.is_match(other) { 100 * other.size <= total_of(draft, weight) }
-  } by {
-    total_counts_flaws(texts, other, weight)
   }
 
   has_long_match(texts, total_of(draft, weight) / 100)
@@ -211,8 +210,6 @@ proof fn draft_is_exact(texts: Texts, draft: [Pair], weight: fn(Pair) -> u16) {
     prove every k in 0..n - 1 { texts.has_same_words(draft.without(flaw)[k]) }
     last_two_match(written, expected, flaw, flaw)
   }
-
-  prove texts.is_match(draft)
 }
 
 proof fn twin_is_found(texts: Texts, draft: [Pair], pairing: Pairing) {

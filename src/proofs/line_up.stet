@@ -82,7 +82,6 @@ proof fn weighs_no_more(pairs: [Pair], i: Int, j: Int, band: Band, weight: fn(Pa
 
   if pairs.size > 0 {
     fits_from(pairs, i, j, band.written_size, band.expected_size)
-    prove count_of(pairs, weight) <= pairs.size
     if gain_of(pairs[0], weight) == 0 {
       weighs_no_more(pairs[1..], i, j, band, weight)
     } else if i < pairs[0].written {
