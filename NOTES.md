@@ -1,7 +1,8 @@
 # Notes
 
 ## Open questions
-None.
+- With `--capital`, is "wenn sie Sie sehen" for "wenn Sie sie sehen" two mistakes of capitals, or one
+  move? Rules 2 and 8 let a move cost one order penalty at most, so for now it's whichever costs less.
 
 ## Rules that must always hold
 1. I never lose points for how my keyboard encoded a letter.
@@ -16,11 +17,14 @@ None.
 8. If I write any reading I get full marks, and if I move one of its words I lose one order penalty
    at most.
 9. How the key or my text was encoded never changes the report.
+10. Without `--capital`, capitals have no say in my report, and its tally has no row for them.
+11. A word pays for its capitals once at most, and never when it's also charged for spelling.
 
 ## Other rules
 
 ### Marking
-- The penalties choose among the answers, but never change how words are lined up against one.
+- The penalties choose among the answers, but never change how words are lined up against one, except
+  as "Capitals" says below.
 - Answers that cost the same are ranked by fewest mistakes, and then by their order in the file.
 - Lines end with LF, CR LF or CR.
 - A line of the answers file with no words is skipped, and a file with no answers is refused. An
@@ -43,7 +47,7 @@ None.
 - ŉ is the same as 'n, and a Roman numeral such as Ⅳ is the same as its letters.
 - Invisible characters, such as soft hyphens and byte-order marks, are ignored.
 - A moved word that's also miswritten pays one order penalty for the move, and the spelling or accent
-  penalty that it would have paid in its own place.
+  penalty that it would have paid in its own place. It pays for wrong capitals too, if they count.
 - A quite different word in the right place, such as "o" for "eau", is one misspelling.
 - Two look-alike words that have changed places count as moved if they're within 10 words of each
   other. Further apart, as with "son" for "sont" in one sentence and the reverse in a later one, each
@@ -63,10 +67,23 @@ None.
   mistakes, and "peut être" is free.
 - Different letters that look alike stay different. Ð for Đ, ǝ for ə, a Cyrillic а for a, and "nº" for
   "n°" are misspellings.
-- Capitals can count in Turkish and German. I and İ are both read as capitals of i, so "Işık" for
-  "ışık" is an accent mistake. "STRASSE" for "Straße" is a misspelling.
+- Even without `--capital`, capitals can count in Turkish and German. I and İ are both read as capitals
+  of i, so "Işık" for "ışık" is an accent mistake. "STRASSE" for "Straße" is a misspelling.
 - Symbols, fractions and raised digits are punctuation. "5 $" for "5 €", "¼" for "½" and "m³" for "m²"
   are free, while "m²" for "m2" is a misspelling.
+
+### Capitals
+These apply only with `--capital`.
+- Words are lined up as they are without the option. So if one word of "Sie sie" is left out, capitals
+  don't decide which.
+- They do decide which copy of a repeated word has moved, if that costs less, or as much with fewer
+  mistakes, and leaves the same words misspelled, wrongly accented, omitted and extra.
+- Mistakes of capitals count toward "fewest mistakes" in a tie, even if their penalty is 0.
+- Œ may be typed as OE or Oe, so an unaccented e after a capital O may be of either size. Any other
+  ligature counts as its letters, so only the I of Dutch Ĳ or IJ is a first letter.
+- A digit isn't a letter, so the first letter of "2e" is the e.
+- Other forms of `.`, `!`, `?` and `…` open a sentence too, such as the full-width ones and ‼. A line
+  break, a colon, ¿ and 。 don't.
 
 ### Keys
 - Readings that cost the same are ranked by fewest mistakes, and then by the earlier form at the first
