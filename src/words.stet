@@ -7,6 +7,7 @@ pub data Word {
   spelling: List<Char>,  // The word in lower case, with each accent after its letter.
   letters: List<Char>,   // The spelling without its accents.
   letter_bits: u64,      // A bit for each of those letters. Different letters may share one.
+  capitals: List<Size>,  // Where its capitals are, counting no digit, mark or apostrophe.
 }
 
 pub data Passage { words: List<Word>, ending: Text }
@@ -79,8 +80,8 @@ fn continues_word(c: Char, previous: Char?, next: Char?) -> Bool {
   // Catalan's l·l is inside a word. Any other middle dot separates words, as a hyphen does.
   if is_middle_dot(c) {
     return next is some(following)
-      and spelling_of("{last}").last() == 'l'
-      and without_accents(spelling_of("{following}")).first() == 'l'
+      and spelling_of(plain_form("{last}")).last() == 'l'
+      and without_accents(spelling_of(plain_form("{following}"))).first() == 'l'
   }
 
   starts_word(c) or is_mark(c)
@@ -111,14 +112,22 @@ pub fn is_invisible(c: Char) -> Bool { unicode.is_default_ignorable(c) }
 fn is_latin(c: Char) -> Bool { unicode.script(c) is :latin }
 
 fn Word.new(take before: Text, typed: Str) -> Word {
-  spelling = spelling_of(typed)
+  plain = plain_form(typed)
+  spelling = spelling_of(plain)
   letters = without_accents(spelling)
   var letter_bits: u64 = 0
   for letter in letters { letter_bits |= u64(1) << (Int(letter) % 64) }
-  Word { before, shown: unicode.nfc(typed), spelling, letters, letter_bits }
+  Word {
+    before,
+    shown: unicode.nfc(typed),
+    spelling,
+    letters,
+    letter_bits,
+    capitals: capitals_in(plain),
+  }
 }
 
-fn spelling_of(typed: Str) -> List<Char> {
+fn plain_form(typed: Str) -> Text {
   // Apostrophes go first, because NFKD would turn ´ into a space and an accent.
   var plain = ""
   for c in typed.chars {
@@ -126,8 +135,33 @@ fn spelling_of(typed: Str) -> List<Char> {
   }
 
   // NFKD takes apart ligatures such as ﬁ and ĳ, and narrows full-width letters.
+  unicode.nfkd(plain)
+}
+
+fn capitals_in(plain: Str) -> List<Size> {
+  var capitals = List<Size>(), position: Size = 0
+  if not plain.chars.any(unicode.is_upper) { return capitals }
+
+  chars = plain.char_list()
+  for at, c in chars {
+    // Greek's iota below is a mark, but it's spelled as the letter.
+    if not unicode.is_letter(unicode.fold_char(c)) { continue }
+    if unicode.is_upper(c) and not ends_typed_oe(chars, at) { capitals.push(position) }
+    position += if c is 'œ' | 'Œ' { 2 } else { 1 }
+  }
+
+  capitals
+}
+
+// A keyboard with no Œ types it as OE or Oe, so all three are read as one capital.
+fn ends_typed_oe(chars: [Char], at: Size) -> Bool {
+  is_accented = chars.get(at + 1) is some(next) and is_mark(next)
+  chars.get(at - 1) == 'O' and chars[at] == 'E' and not is_accented
+}
+
+fn spelling_of(plain: Str) -> List<Char> {
   var spelling = List<Char>(), is_on_i_or_j = false
-  for c in unicode.fold_simple(unicode.nfkd(plain)).chars {
+  for c in unicode.fold_simple(plain).chars {
     if not is_mark(c) { is_on_i_or_j = c is 'i' | 'j' | 'ı' | 'ȷ' }
 
     // An accent takes the place of an i's or a j's dot, so some programs put it on a dotless one.
