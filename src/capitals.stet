@@ -1,0 +1,32 @@
+// Judges the capitals of a written word by those of the word that it stands for.
+import unicode
+import ./line_up { Pair }
+import ./words { Word }
+
+// The two words must have the same letters. Punctuation doesn't count, so the first letter may
+// follow the learner's sentences in place of the answer's.
+pub fn has_wrong_capitals(written: [Word], expected: [Word], pair: Pair) -> Bool {
+  (word, right) = (written[pair.written], expected[pair.expected])
+  if later_capitals(word) != later_capitals(right) { return true }
+  if starts_with_capital(word) == starts_with_capital(right) { return false }
+
+  opens = opens_sentence(written, pair.written)
+  is_free = if starts_with_capital(word) {
+    opens
+  } else {
+    not opens and opens_sentence(expected, pair.expected)
+  }
+
+  not is_free
+}
+
+fn starts_with_capital(word: Word) -> Bool { word.capitals.first() == 0 }
+
+fn later_capitals(word: Word) -> [Size] {
+  if starts_with_capital(word) { word.capitals[1..] } else { word.capitals }
+}
+
+// NFKD turns … into full stops, and narrows the full-width signs.
+fn opens_sentence(words: [Word], at: Size) -> Bool {
+  at == 0 or unicode.nfkd(words[at].before).chars.any(c => c is '.' | '!' | '?')
+}

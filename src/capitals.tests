@@ -1,0 +1,92 @@
+import ./words { read_passage }
+
+// The written words that have wrong capitals. The two texts have the same words.
+fn wrong(text: Str, answer: Str) -> Text {
+  (written, expected) = (read_passage(text).words, read_passage(answer).words)
+  var found = List<Text>()
+  for at, word in written {
+    if has_wrong_capitals(written, expected, Pair { written: at, expected: at }) {
+      found.push(word.shown)
+    }
+  }
+
+  found.join(" ")
+}
+
+test "any letter of the wrong size makes a word's capitals wrong" {
+  word = each("l'italie", "l'ITALIE", "L'Italie", "l'ItaliE")
+  expect wrong("vers {word}", "vers l'Italie") == word
+  expect wrong("der Hund Spielt", "Der Hund spielt") == "der Spielt"
+  expect wrong("в москве, στην αθήνα", "в Москве, στην Αθήνα") == "москве αθήνα"
+}
+
+test "accents have no say in capitals" {
+  expect wrong("à Eric et eric", "à Éric et Éric") == "eric"
+}
+
+test "a first letter may be a capital if the learner's word opens a sentence" {
+  expect wrong("Il pleut. Mais L'espagne. L'espagne", "il pleut mais l'Espagne l'Espagne")
+    == "L'espagne L'espagne"
+  expect wrong("il pleut Mais. MAIS", "il pleut mais mais") == "Mais MAIS"
+  expect wrong("2E étage, 2E", "2e étage, 2e") == "2E"
+}
+
+test "a first letter may be small if only the answer's word opens a sentence" {
+  expect wrong("Il pleut, nous restons", "Il pleut. Nous restons") == ""
+  expect wrong("il pleut ! nous restons", "Il pleut. Nous restons") == "il nous"
+  expect wrong("Il pleut. paris", "Il pleut, Paris") == "paris"
+}
+
+test "a sentence opens after a full stop, a !, a ? or a …, and after nothing else" {
+  sign = each(".", " ! ", "?\n", "…", "...", ". » « ", "．", "！", "？", "‼")
+  expect wrong("oui{sign}Non", "oui non") == "" and wrong("oui non", "oui{sign}Non") == ""
+  other = each(", ", " ; ", " : « ", "\n\n", " — ", " ¿", "。")
+  expect wrong("oui{other}Non", "oui non") == "Non" and wrong("oui non", "oui{other}Non") == "non"
+}
+
+test "an abbreviation's full stop opens a sentence too" {
+  expect wrong("M dupont", "M. Dupont") == ""
+  expect wrong("M. dupont", "M. Dupont") == "dupont"
+}
+
+test "a ligature's capital costs nothing on any keyboard" {
+  typed = each("Œuvre", "OEuvre", "Oeuvre")
+  expect wrong("{typed} {typed}", "œuvre {each("Œuvre", "OEuvre", "Oeuvre")}") == ""
+  expect wrong("une {typed}", "une œuvre") == typed
+}
+
+// Each letter comes in both sizes.
+table Letter | small: Str | big: Str {
+  a          | "a"        | "A"
+  e_acute    | "é"        | "É"
+  elided     | "l'a"      | "L'a"
+  o_stroke   | "ø"        | "Ø"
+  zhe        | "ж"        | "Ж"
+  sigma      | "ς"        | "Σ"
+}
+
+// A letter, and whether it's a capital in the learner's word and in the answer's.
+type Letters = List<(Letter, Bool, Bool)> where 1 <= it.size <= 4
+
+fn sized(letter: Letter, is_capital: Bool) -> Str {
+  if is_capital { letter.big } else { letter.small }
+}
+
+test "a word is judged letter by letter, as the ticket says" (
+  letters: Letters,
+  learner_opens: Bool,
+  answer_opens: Bool,
+) {
+  word = letters.map(((letter, is_capital, _)) => sized(letter, is_capital)).join("")
+  right = letters.map(((letter, _, is_capital)) => sized(letter, is_capital)).join("")
+  var is_wrong = false
+  for at, (_, is_capital, should_be) in letters {
+    may_be_capital = should_be or (at == 0 and learner_opens)
+    may_be_small = not should_be or (at == 0 and answer_opens and not learner_opens)
+    if not (if is_capital { may_be_capital } else { may_be_small }) { is_wrong = true }
+  }
+
+  text = "et{if learner_opens { "." } else { "," }} {word}"
+  answer = "et{if answer_opens { "?" } else { "" }} {right}"
+  expect wrong(text, answer) == if is_wrong { word } else { "" }
+}
