@@ -7,14 +7,15 @@ import ./report { mark_against_key, mark_dictation }
 import ./scoring { Amount, Penalties }
 
 // Marks the dictation in TEXT (or - for standard input) against ANSWERS, a file with one accepted
-// answer on each line. Capitals and punctuation don't count. Accents are handled for Latin letters,
-// and other scripts are left out.
+// answer on each line. Punctuation doesn't count, and capitals count only with --capital. Accents
+// are handled for Latin letters, and other scripts are left out.
 data Options {
   text: cli.FileOrDash,  // what the learner wrote
   answers: cli.File,     // the accepted answers
   key: Bool,             // ANSWERS is one passage, with choices such as {clé|clef}
   spelling: Amount = 1,  // penalty for a misspelled word
   accent: Amount = 0.5,  // penalty for a word with wrong or missing accents
+  capital: Amount?,      // penalty for a word with wrong capitals (not marked by default)
   omitted: Amount = 1,   // penalty for an omitted word
   extra: Amount = 1,     // penalty for an extra word
   order: Amount = 0.5,   // penalty for a word that's out of order
@@ -27,6 +28,7 @@ fn Options.penalties(self) -> Penalties {
   Penalties {
     spelling: @spelling,
     accent: @accent,
+    capital: @capital,
     omitted: @omitted,
     extra: @extra,
     order: @order,

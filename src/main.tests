@@ -379,3 +379,215 @@ test "without --key, a key is read as answers, and the option is suggested" with
     }
   })
 }
+
+fn run_with_answers(answers: Str, text: Str, options: Str = "") -> CommandResult {
+  write_file("answers", answers)
+  run_command("- answers {options}".trim(), input: text)
+}
+
+test "wrong capitals are marked when --capital is given" with scenarios {
+  answers = "Der Hund und die Katze spielen im Garten.\n"
+  text = "der hund und die Katze Spielen im Garten.\n"
+  expected = """
+    Marked against the answer on line 1.
+
+    [der]¹ [hund]² und die Katze [Spielen]³ im Garten.
+
+    1  capital  "der" should be "Der"
+    2  capital  "hund" should be "Hund"
+    3  capital  "Spielen" should be "spielen"
+
+    Mistake   Count  Each  Lost
+    spelling      0     1     0
+    accent        0   0.5     0
+    capital       3   0.5   1.5
+    omitted       0     1     0
+    extra         0     1     0
+    order         0   0.5     0
+    total         3         1.5
+
+    Score: 18.5 / 20
+    """
+  with_example(() => {
+    expect run_with_answers(answers, text, "--capital 0.5")
+      == CommandResult { stdout: "{expected}\n" }
+  })
+}
+
+test "without --capital, capitals don't count and have no row" with scenarios {
+  answers = "Der Hund und die Katze spielen im Garten.\n"
+  text = "der hund und die Katze Spielen im Gaten.\n"
+  expected = """
+    Marked against the answer on line 1.
+
+    der hund und die Katze Spielen im [Gaten]¹.
+
+    1  spelling  "Gaten" should be "Garten"
+
+    Mistake   Count  Each  Lost
+    spelling      1     1     1
+    accent        0   0.5     0
+    omitted       0     1     0
+    extra         0     1     0
+    order         0   0.5     0
+    total         1           1
+
+    Score: 19 / 20
+    """
+  with_example(() => {
+    expect run_with_answers(answers, text) == CommandResult { stdout: "{expected}\n" }
+  })
+}
+
+test "a word pays for capitals beside its accents, but not if it's misspelled or extra"
+    with scenarios {
+  answers = "Hier, Éric a quitté l'Italie pour Paris.\n"
+  text = "Hier, eric a Vite quitté l'ITALIE pour pari.\n"
+  expected = """
+    Marked against the answer on line 1.
+
+    Hier, [eric]¹ a [Vite]² quitté [l'ITALIE]³ pour [pari]⁴.
+
+    1  accent    "eric" should be "Éric"
+    1  capital   "eric" should be "Éric"
+    2  extra     "Vite" isn't needed
+    3  capital   "l'ITALIE" should be "l'Italie"
+    4  spelling  "pari" should be "Paris"
+
+    Mistake   Count  Each  Lost
+    spelling      1     1     1
+    accent        1   0.5   0.5
+    capital       2  0.25   0.5
+    omitted       0     1     0
+    extra         1     1     1
+    order         0   0.5     0
+    total         5           3
+
+    Score: 17 / 20
+    """
+  with_example(() => {
+    expect run_with_answers(answers, text, "--capital 0.25")
+      == CommandResult { stdout: "{expected}\n" }
+  })
+}
+
+test "a first letter may follow the learner's own sentences" with scenarios {
+  answers = "Il pleut. Nous restons ici, mais demain on part… Quel ennui !\n"
+  text = "Il pleut, nous restons ici. Mais demain on part ? quel ennui !\n"
+  expected = """
+    Marked against the answer on line 1.
+
+    Il pleut, nous restons ici. Mais demain on part ? [quel]¹ ennui !
+
+    1  capital  "quel" should be "Quel"
+
+    Mistake   Count  Each  Lost
+    spelling      0     1     0
+    accent        0   0.5     0
+    capital       1     1     1
+    omitted       0     1     0
+    extra         0     1     0
+    order         0   0.5     0
+    total         1           1
+
+    Score: 19 / 20
+    """
+  with_example(() => {
+    expect run_with_answers(answers, text, "--capital 1")
+      == CommandResult { stdout: "{expected}\n" }
+  })
+}
+
+test "with --capital 0, the mistakes are shown but cost nothing" with scenarios {
+  answers = "Elle part, l'Espagne attend.\n"
+  text = "Elle part. L'espagne attend.\n"
+  expected = """
+    Marked against the answer on line 1.
+
+    Elle part. [L'espagne]¹ attend.
+
+    1  capital  "L'espagne" should be "l'Espagne"
+
+    Mistake   Count  Each  Lost
+    spelling      0     1     0
+    accent        0   0.5     0
+    capital       1     0     0
+    omitted       0     1     0
+    extra         0     1     0
+    order         0   0.5     0
+    total         1           0
+
+    Score: 20 / 20
+    """
+  with_example(() => {
+    expect run_with_answers(answers, text, "--capital 0")
+      == CommandResult { stdout: "{expected}\n" }
+  })
+}
+
+test "capitals count against a key" with scenarios {
+  answers = "Marie a perdu sa \{clé|clef}\nà Lyon.\n"
+  text = "Marie a perdu sa clef à lyon.\n"
+  expected = """
+    Marked against the key, the best of 2 readings.
+
+    Marie a perdu sa clef à [lyon]¹.
+
+    1  capital  "lyon" should be "Lyon"
+
+    Mistake   Count  Each  Lost
+    spelling      0     1     0
+    accent        0   0.5     0
+    capital       1     1     1
+    omitted       0     1     0
+    extra         0     1     0
+    order         0   0.5     0
+    total         1           1
+
+    Score: 19 / 20
+    """
+  with_example(() => {
+    expect run_with_answers(answers, text, "--key --capital 1")
+      == CommandResult { stdout: "{expected}\n" }
+  })
+}
+
+test "capitals count in other scripts" with scenarios {
+  answers = "Я живу в Москве.\n"
+  text = "Я живу в москве.\n"
+  expected = """
+    Marked against the answer on line 1.
+
+    Я живу в [москве]¹.
+
+    1  capital  "москве" should be "Москве"
+
+    Mistake   Count  Each  Lost
+    spelling      0     1     0
+    accent        0   0.5     0
+    capital       1     2     2
+    omitted       0     1     0
+    extra         0     1     0
+    order         0   0.5     0
+    total         1           2
+
+    Note: accents are told from spelling only on Latin letters.
+
+    Score: 18 / 20
+    """
+  with_example(() => {
+    expect run_with_answers(answers, text, "--capital 2")
+      == CommandResult { stdout: "{expected}\n" }
+  })
+}
+
+test "--capital has the limits of the other penalties, and is in the help" with scenarios {
+  with_example(() => {
+    expect run_command("text answers --capital 0.125")
+      == refusal("--capital has to be a number with at most 2 decimal places (see --help)")
+    expect run_command("text answers --capital {each("-1", "1000000.01")}")
+      == refusal("--capital: must be from 0 to 1000000 (see --help)")
+    expect run_with_answers("Paris", "paris", "--capital 1000000").stdout.ends_with(" 0 / 20\n")
+    expect run_command("--help").stdout.contains("--capital N   penalty for a word with wrong cap")
+  })
+}

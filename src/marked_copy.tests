@@ -58,3 +58,13 @@ test "each mistake that's charged has one correction" (
     expect corrections.count(correction => correction.kind == kind) == marking.count(kind)
   }
 }
+
+test "a word's capitals are corrected after its accents, and before its place" {
+  (passage, expected) = (read_passage("Il voit bien eric"), read_passage("Il Éric voit bien").words)
+  marking = mark_words(passage.words, expected, :charged)
+  expect MarkedCopy(passage, expected, marking).corrections == [
+    Correction { number: 1, kind: :accent, advice: `"eric" should be "Éric"` },
+    Correction { number: 1, kind: :capital, advice: `"eric" should be "Éric"` },
+    Correction { number: 1, kind: :order, advice: `"eric" belongs after "Il"` },
+  ]
+}

@@ -2,11 +2,15 @@
 part proofs/marking
 
 import ./alignment { align, is_flawless }
+import ./capitals { has_wrong_capitals }
 import ./line_up { Pair, is_line_up, runs_forward }
 import ./pairing { Pairing }
 import ./words { Word, is_copy, is_within_one_move }
 
-pub type Kind = spelling | accent | omitted | extra | order
+pub type Kind = spelling | accent | capital | omitted | extra | order
+
+// What say capitals have in a marking.
+pub type Capitals = ignored | charged
 
 // What's wrong with the way that a word is written.
 pub type Slip = spelling | accent
@@ -15,7 +19,7 @@ pub type Slip = spelling | accent
 pub type Mark = extra | paired(Partner)
 
 // The word of the answer that a written word stands for, and how the two differ.
-pub data Partner { expected: Size, slip: Slip?, is_moved: Bool }
+pub data Partner { expected: Size, slip: Slip?, pays_capitals: Bool, is_moved: Bool }
 
 pub data Marking {
   marks: List<Mark>,    // One for each written word.
@@ -28,7 +32,7 @@ spec fn stands_for(mark: Mark, position: Int) -> Bool {
 
 spec fn is_in_place(mark: Mark) -> Bool { mark is :paired(partner) and not partner.is_moved }
 
-pub fn mark_words(written: [Word], expected: [Word]) -> Marking {
+pub fn mark_words(written: [Word], expected: [Word], capitals: Capitals = :ignored) -> Marking {
   claim result.marks.size == written.size
 
   // Each word of the answer is either omitted, once, or has just one written word standing for it.
@@ -79,19 +83,19 @@ pub fn mark_words(written: [Word], expected: [Word]) -> Marking {
 
   // A copy of the answer has no mistakes.
   claim if is_copy(written, expected) {
-    every kind: Kind { result.count(kind) == 0 }
+    every kind: Kind { kind == :capital or result.count(kind) == 0 }
   }
 
   // Moving one word, however far and whatever words are repeated, is one mistake of order.
   claim if is_within_one_move(written, expected) and not is_copy(written, expected) {
     every kind: Kind {
-      result.count(kind) == if kind == :order { 1 } else { 0 }
+      kind == :capital or result.count(kind) == if kind == :order { 1 } else { 0 }
     }
   }
 
   pairing = align(written, expected)
   marking = Marking {
-    marks: marks_for(written, expected, pairing),
+    marks: marks_for(written, expected, pairing, capitals),
     omitted: pairing.loose_expected(),
   }
 
@@ -107,7 +111,12 @@ pub fn mark_words(written: [Word], expected: [Word]) -> Marking {
   marking
 }
 
-fn marks_for(written: [Word], expected: [Word], pairing: Pairing) -> List<Mark> {
+fn marks_for(
+  written: [Word],
+  expected: [Word],
+  pairing: Pairing,
+  capitals: Capitals,
+) -> List<Mark> {
   proved require pairing.expected_for.size == written.size
 
   claim result.size == written.size
@@ -128,10 +137,15 @@ fn marks_for(written: [Word], expected: [Word], pairing: Pairing) -> List<Mark> 
   in_order = pairing.in_order()
   List.filled_by(written.size, at => {
     position = pairing.expected_for[at] else return Mark.extra
+    pair = Pair { written: at, expected: position }
+    slip = slip_in(written[at], expected[position])
     :paired(Partner {
       expected: position,
-      slip: slip_in(written[at], expected[position]),
-      is_moved: not in_order.has(Pair { written: at, expected: position }),
+      slip,
+      pays_capitals: capitals != :ignored
+        and slip != :spelling
+        and has_wrong_capitals(written, expected, pair),
+      is_moved: not in_order.has(pair),
     })
   })
 }
@@ -152,6 +166,10 @@ pub fn Mark.is_charged_for(self, kind: Kind) -> Bool {
     result == (self is :paired(partner) and partner.slip == :accent)
   }
 
+  claim if kind == :capital {
+    result == (self is :paired(partner) and partner.pays_capitals)
+  }
+
   claim if kind == :order { result == (self is :paired(partner) and partner.is_moved) }
   claim if kind == :extra { result == (self is :extra) }
 
@@ -159,6 +177,7 @@ pub fn Mark.is_charged_for(self, kind: Kind) -> Bool {
   match kind {
     :spelling => partner.slip == :spelling
     :accent => partner.slip == :accent
+    :capital => partner.pays_capitals
     :order => partner.is_moved
     :omitted | :extra => false
   }

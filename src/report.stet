@@ -145,10 +145,11 @@ fn correction_list(corrections: [Correction]) -> Text {
 fn tally(best: Assessment, penalties: Penalties) -> Text {
   var rows: List<List<Text>> = [["Mistake", "Count", "Each", "Lost"]]
   for kind in Kind.all {
+    penalty = penalties.for_kind(kind) else continue
     rows.push([
       kind.name,
       "{best.marking.count(kind)}",
-      plain(penalties.for_kind(kind)),
+      plain(penalty),
       plain(penalties.subtotal(best.marking, kind)),
     ])
   }

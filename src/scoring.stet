@@ -13,15 +13,17 @@ pub type Amount = Points where 0 <= it <= 1_000_000, "must be from 0 to 1000000"
 pub data Penalties {
   spelling: Amount,
   accent: Amount,
+  capital: Amount? = none,  // Without one, capitals don't count.
   omitted: Amount,
   extra: Amount,
   order: Amount,
 }
 
-pub fn Penalties.for_kind(self, kind: Kind) -> Amount {
+pub fn Penalties.for_kind(self, kind: Kind) -> Amount? {
   match kind {
     :spelling => @spelling
     :accent => @accent
+    :capital => @capital
     :omitted => @omitted
     :extra => @extra
     :order => @order
@@ -29,13 +31,14 @@ pub fn Penalties.for_kind(self, kind: Kind) -> Amount {
 }
 
 pub fn Penalties.subtotal(self, marking: Marking, kind: Kind) -> Points {
-  @for_kind(kind) * marking.count(kind)
+  if @for_kind(kind) is some(penalty) { penalty * marking.count(kind) } else { 0 }
 }
 
 pub fn Penalties.total(self, marking: Marking) -> Points {
   claim result
     == @spelling * marking.marks.count(mark => mark.is_charged_for(:spelling))
       + @accent * marking.marks.count(mark => mark.is_charged_for(:accent))
+      + (@capital else 0) * marking.marks.count(mark => mark.is_charged_for(:capital))
       + @order * marking.marks.count(mark => mark.is_charged_for(:order))
       + @extra * marking.marks.count(mark => mark.is_charged_for(:extra))
       + @omitted * marking.omitted.size
@@ -76,11 +79,15 @@ spec fn is_fair(lost: Points, written: [Word], accepted: [Word], penalties: Pena
   if is_within_one_move(written, accepted) { lost <= penalties.order }
 }
 
+fn marking_for(written: [Word], expected: [Word], penalties: Penalties) -> Marking {
+  mark_words(written, expected, if penalties.capital is none { :ignored } else { :charged })
+}
+
 fn assess(written: [Word], answer: Answer, penalties: Penalties) -> Assessment {
   claim result.marking.marks.size == written.size and result.lost >= 0
   claim is_fair(result.lost, written, answer.words, penalties)
 
-  marking = mark_words(written, answer.words)
+  marking = marking_for(written, answer.words, penalties)
   Assessment { answer, lost: penalties.total(marking), marking }
 }
 
@@ -90,7 +97,7 @@ pub fn best_assessment(written: [Word], answers: [Answer], penalties: Penalties)
   claim (result is none) == answers.is_empty()
   claim if result is some(chosen) {
     answers.has(chosen.answer)
-      and chosen.marking == mark_words(written, chosen.answer.words)
+      and chosen.marking == marking_for(written, chosen.answer.words, penalties)
       and chosen.lost == penalties.total(chosen.marking)
   }
 
@@ -101,7 +108,7 @@ pub fn best_assessment(written: [Word], answers: [Answer], penalties: Penalties)
   // No accepted answer would have cost the learner less.
   claim if result is some(chosen) {
     every answer in answers {
-      chosen.lost <= penalties.total(mark_words(written, answer.words))
+      chosen.lost <= penalties.total(marking_for(written, answer.words, penalties))
     }
   }
 
@@ -135,13 +142,14 @@ pub fn reading_as_answer(key: Key, number: Size) -> Answer {
 // Only the ranks are kept, and the first of the best is marked again.
 pub fn best_reading(written: [Word], key: Key, penalties: Penalties) -> Assessment {
   claim result.marking.marks.size == written.size and result.lost >= 0
-  claim result.marking == mark_words(written, result.answer.words)
+  claim result.marking == marking_for(written, result.answer.words, penalties)
     and result.lost == penalties.total(result.marking)
   claim any number in 0..key.reading_count { result.answer == reading_as_answer(key, number) }
 
   // No reading would have cost the learner less.
   claim every number in 0..key.reading_count {
-    result.lost <= penalties.total(mark_words(written, reading_as_answer(key, number).words))
+    result.lost
+      <= penalties.total(marking_for(written, reading_as_answer(key, number).words, penalties))
   }
 
   // Writing a reading costs nothing, and moving one of its words costs one penalty at most.
@@ -177,7 +185,7 @@ pub proof fn key_costs_what_its_readings_do(
     prove answers.has(chosen.answer)
     prove listed is some(best) and best.lost <= chosen.lost
     prove every answer in answers {
-      chosen.lost <= penalties.total(mark_words(written, answer.words))
+      chosen.lost <= penalties.total(marking_for(written, answer.words, penalties))
     }
   }
 }

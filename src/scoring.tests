@@ -40,3 +40,9 @@ test "a CR alone ends an answer too" {
 
 expect score(20, 3.25) == 16.75
 expect score(20, 20.01) == 0
+
+test "capitals help to choose the answer only if they count, even for nothing" {
+  answers = "la terre\nla Terre"
+  expect best("la Terre", answers, ones) == "line 1 loses 0.00"
+  expect best("la Terre", answers, Penalties { ..ones, capital: each(0, 1) }) == "line 2 loses 0.00"
+}
