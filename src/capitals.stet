@@ -20,10 +20,10 @@ pub fn has_wrong_capitals(written: [Word], expected: [Word], pair: Pair) -> Bool
   not is_free
 }
 
-fn starts_with_capital(word: Word) -> Bool { word.capitals.first() == 0 }
+fn starts_with_capital(word: Word) -> Bool { word.capitals.first() == true }
 
-fn later_capitals(word: Word) -> [Size] {
-  if starts_with_capital(word) { word.capitals[1..] } else { word.capitals }
+fn later_capitals(word: Word) -> [Bool] {
+  if word.capitals.is_empty() { word.capitals } else { word.capitals[1..] }
 }
 
 // NFKD turns … into full stops, and narrows the full-width signs.

@@ -10,7 +10,10 @@ import ./words { Word, is_copy, is_within_one_move }
 pub type Kind = spelling | accent | capital | omitted | extra | order
 
 // What say capitals have in a marking.
-pub type Capitals = ignored | charged
+pub type Capitals =
+  | ignored
+  | charged  // Wrong ones are mistakes.
+  | matched  // They also help to decide which word of the answer a written word stands for.
 
 // What's wrong with the way that a word is written.
 pub type Slip = spelling | accent
@@ -93,7 +96,12 @@ pub fn mark_words(written: [Word], expected: [Word], capitals: Capitals = :ignor
     }
   }
 
-  pairing = align(written, expected)
+  pairing = if capitals == :matched {
+    align(with_capitals_spelled(written), with_capitals_spelled(expected))
+  } else {
+    align(written, expected)
+  }
+
   marking = Marking {
     marks: marks_for(written, expected, pairing, capitals),
     omitted: pairing.loose_expected(),
@@ -109,6 +117,10 @@ pub fn mark_words(written: [Word], expected: [Word], capitals: Capitals = :ignor
   }
 
   marking
+}
+
+fn with_capitals_spelled(words: [Word]) -> List<Word> {
+  words.map(word => word.with_capitals_spelled())
 }
 
 fn marks_for(
@@ -186,3 +198,14 @@ pub fn Mark.is_charged_for(self, kind: Kind) -> Bool {
 pub fn Marking.count(self, kind: Kind) -> Size {
   if kind == :omitted { @omitted.size } else { @marks.count(mark => mark.is_charged_for(kind)) }
 }
+
+pub fn Marking.mistake_count(self) -> Int { Kind.all.sum(kind => Int(@count(kind))) }
+
+// The same words are misspelled, wrongly accented, omitted and extra, and no fewer have moved.
+pub fn Marking.differs_only_by_moves(self, usual: Marking) -> Bool {
+  @omitted == usual.omitted
+    and @count(:order) >= usual.count(:order)
+    and [Kind.spelling, :accent, :extra].all(kind => @charges(kind) == usual.charges(kind))
+}
+
+fn Marking.charges(self, kind: Kind) -> List<Bool> { @marks.map(mark => mark.is_charged_for(kind)) }

@@ -154,7 +154,7 @@ fn tally(best: Assessment, penalties: Penalties) -> Text {
     ])
   }
 
-  rows.push(["total", "{best.mistake_count()}", "", plain(best.lost)])
+  rows.push(["total", "{best.marking.mistake_count()}", "", plain(best.lost)])
   unicode.format_table(rows, [:left, :right, :right, :right])
 }
 

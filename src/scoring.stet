@@ -79,8 +79,19 @@ spec fn is_fair(lost: Points, written: [Word], accepted: [Word], penalties: Pena
   if is_within_one_move(written, accepted) { lost <= penalties.order }
 }
 
+// The usual line-up can't tell "Der" from "der", so when one of them moves it may take each for the
+// other. The move would then cost two capitals as well, so a line-up by capitals gets a try.
 fn marking_for(written: [Word], expected: [Word], penalties: Penalties) -> Marking {
-  mark_words(written, expected, if penalties.capital is none { :ignored } else { :charged })
+  if penalties.capital is none { return mark_words(written, expected) }
+
+  usual = mark_words(written, expected, :charged)
+  if usual.count(:capital) == 0 { return usual }
+
+  matched = mark_words(written, expected, :matched)
+  is_better = matched.differs_only_by_moves(usual)
+    and (penalties.total(matched), matched.mistake_count())
+      < (penalties.total(usual), usual.mistake_count())
+  if is_better { matched } else { usual }
 }
 
 fn assess(written: [Word], answer: Answer, penalties: Penalties) -> Assessment {
@@ -191,6 +202,4 @@ pub proof fn key_costs_what_its_readings_do(
 }
 
 // The lower, the better for the learner.
-fn Assessment.rank(self) -> (Points, Int) { (@lost, @mistake_count()) }
-
-pub fn Assessment.mistake_count(self) -> Int { Kind.all.sum(kind => Int(@marking.count(kind))) }
+fn Assessment.rank(self) -> (Points, Int) { (@lost, @marking.mistake_count()) }

@@ -46,3 +46,78 @@ test "capitals help to choose the answer only if they count, even for nothing" {
   expect best("la Terre", answers, ones) == "line 1 loses 0.00"
   expect best("la Terre", answers, Penalties { ..ones, capital: each(0, 1) }) == "line 2 loses 0.00"
 }
+
+const with_capitals = Penalties { ..ones, capital: 1, order: 0.5 }
+
+test "a moved word isn't taken for a copy of itself that has other capitals" {
+  (written, answer) = each(
+    ("der Der Hund und Mann", "Der Hund und der Mann"),
+    ("Hund und der Der Mann", "Der Hund und der Mann"),
+    ("Hund und Der der Mann", "Der Hund und der Mann"),
+    ("ob sie Sie morgen sehen", "ob Sie morgen sie sehen"),
+    ("wenn sie Sie sehen", "wenn Sie sie sehen"),
+  )
+  expect best(written, answer, with_capitals) == "line 1 loses 0.50"
+  expect best("{written} zzz", "{answer} heute", with_capitals) == "line 1 loses 1.50"
+}
+
+test "two copies that have changed places pay for their capitals if that costs less" {
+  expect best("wenn sie Sie sehen", "wenn Sie sie sehen", Penalties {
+    ..with_capitals,
+    capital: 0.1,
+  }) == "line 1 loses 0.20"
+}
+
+test "one wrong capital beside another copy of the word isn't a move" {
+  expect best("Nous Nous levons", "Nous nous levons", with_capitals) == "line 1 loses 1.00"
+}
+
+// Few words, so that they repeat in both sizes, and now and then open a sentence.
+table Sample  | text: Str {
+  sie         | "sie"
+  big_sie     | "Sie"
+  opening_sie | ". Sie"
+  das         | "das"
+  big_das     | "DAS"
+  accented    | "dás"
+  dass        | "Dass"
+}
+
+type Samples = List<Sample> where 1 <= it.size <= 8
+
+fn words_of(samples: [Sample]) -> List<Word> {
+  read_passage(samples.map(sample => sample.text).join(" ")).words
+}
+
+test "moving one word with its capitals is one mistake of order" (answer: Samples) {
+  for from in 0..answer.size {
+    for to in 0..answer.size {
+      var moved: List<Sample> = copy answer
+      word = moved.remove(from)
+      moved.insert(to, word)
+      (written, expected) = (words_of(moved), words_of(answer))
+      marking = marking_for(written, expected, with_capitals)
+      expect Kind.all.all(kind => marking.count(kind) <= Int(kind == :order))
+    }
+  }
+}
+
+test "capitals change no other verdict, and at 0 they cost nothing" (
+  text: Samples,
+  answer: Samples,
+) {
+  (written, expected) = (words_of(text), words_of(answer))
+  without = marking_for(written, expected, ones)
+  marking = marking_for(written, expected, with_capitals)
+  expect without.count(:capital) == 0 and marking.omitted == without.omitted
+  for at, mark in marking.marks {
+    for kind in [Kind.spelling, :accent, :extra] {
+      expect mark.is_charged_for(kind) == without.marks[at].is_charged_for(kind)
+    }
+
+    if mark.is_charged_for(:spelling) { expect not mark.is_charged_for(:capital) }
+  }
+
+  free = Penalties { ..ones, capital: 0 }
+  expect free.total(marking_for(written, expected, free)) == ones.total(without)
+}

@@ -7,7 +7,7 @@ pub data Word {
   spelling: List<Char>,  // The word in lower case, with each accent after its letter.
   letters: List<Char>,   // The spelling without its accents.
   letter_bits: u64,      // A bit for each of those letters. Different letters may share one.
-  capitals: List<Size>,  // Where its capitals are, counting no digit, mark or apostrophe.
+  capitals: List<Bool>,  // Which letters are capitals, up to the last. A digit isn't a letter.
 }
 
 pub data Passage { words: List<Word>, ending: Text }
@@ -138,15 +138,19 @@ fn plain_form(typed: Str) -> Text {
   unicode.nfkd(plain)
 }
 
-fn capitals_in(plain: Str) -> List<Size> {
-  var capitals = List<Size>(), position: Size = 0
+fn capitals_in(plain: Str) -> List<Bool> {
+  var capitals = List<Bool>(), position: Size = 0
   if not plain.chars.any(unicode.is_upper) { return capitals }
 
   chars = plain.char_list()
   for at, c in chars {
     // Greek's iota below is a mark, but it's spelled as the letter.
     if not unicode.is_letter(unicode.fold_char(c)) { continue }
-    if unicode.is_upper(c) and not ends_typed_oe(chars, at) { capitals.push(position) }
+    if unicode.is_upper(c) and not ends_typed_oe(chars, at) {
+      capitals.grow_to(position, false)
+      capitals.push(true)
+    }
+
     position += if c is 'œ' | 'Œ' { 2 } else { 1 }
   }
 
@@ -228,6 +232,13 @@ table base_letter(c: Char) -> Char {
 // Capitals and punctuation aside, there's no difference between the two.
 pub fn Word.is_same_as(self, other: Word) -> Bool {
   @letters == other.letters and @spelling == other.spelling
+}
+
+// With its capitals as part of its spelling, a word differs from its copies of other sizes as it
+// would by an accent.
+pub fn Word.with_capitals_spelled(self) -> Word {
+  sizes: List<Char> = @capitals.map(is_capital => if is_capital { 'A' } else { 'a' })
+  Word { ..self, spelling: sizes + [' '] + @spelling }
 }
 
 pub fn Word.has_other_script(self) -> Bool {

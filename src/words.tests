@@ -165,7 +165,12 @@ test "every Latin letter is read as the plain characters that Unicode says it st
   }
 }
 
-fn capitals(text: Str) -> List<List<Size>> { read_passage(text).words.map(word => word.capitals) }
+// For each word, the positions of its capitals.
+fn capitals(text: Str) -> List<List<Int>> {
+  read_passage(text).words.map(word => {
+    List.filled_by(word.capitals.size, at => Int(at)).filter(at => word.capitals[at])
+  })
+}
 
 test "capitals are found by their places among a word's letters" {
   expect capitals("été Été l'Italie McDo 3D") == [[], [0], [1], [0, 2], [0]]
