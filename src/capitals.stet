@@ -3,9 +3,24 @@ import unicode
 import ./line_up { Pair }
 import ./words { Word }
 
+// Every letter after the first is of the right size, and the first is too unless it's free.
+spec fn follows_the_rule(written: [Word], expected: [Word], pair: Pair) -> Bool {
+  (word, right) = (written[pair.written], expected[pair.expected])
+  (is_capital, should_be) = (word.capitals.get(0) == true, right.capitals.get(0) == true)
+  (opens, should_open) =
+    (opens_sentence(written, pair.written), opens_sentence(expected, pair.expected))
+  max(word.capitals.size, 1) == max(right.capitals.size, 1)
+    and (every at in 1..word.capitals.size { word.capitals[at] == right.capitals[at] })
+    and if is_capital { should_be or opens } else { not should_be or (should_open and not opens) }
+}
+
 // The two words must have the same letters. Punctuation doesn't count, so the first letter may
 // follow the learner's sentences in place of the answer's.
 pub fn has_wrong_capitals(written: [Word], expected: [Word], pair: Pair) -> Bool {
+  // A word that has the answer's own capitals is never wrong, wherever it stands.
+  claim if written[pair.written].capitals == expected[pair.expected].capitals { not result }
+  claim result == not follows_the_rule(written, expected, pair)
+
   (word, right) = (written[pair.written], expected[pair.expected])
   if later_capitals(word) != later_capitals(right) { return true }
   if starts_with_capital(word) == starts_with_capital(right) { return false }

@@ -5,7 +5,10 @@ import ./alignment { align, is_flawless }
 import ./capitals { has_wrong_capitals }
 import ./line_up { Pair, is_line_up, runs_forward }
 import ./pairing { Pairing }
-import ./words { Word, is_copy, is_within_one_move }
+import ./words {
+  Word, are_identical, are_same, is_copy, is_exact_but_for_one_move, is_exact_copy,
+  is_within_one_move, spells_capitals_of,
+}
 
 pub type Kind = spelling | accent | capital | omitted | extra | order
 
@@ -69,6 +72,27 @@ pub fn mark_words(written: [Word], expected: [Word], capitals: Capitals = :ignor
     }
   }
 
+  // A word is charged for its capitals exactly when they count and are wrong, unless it's
+  // misspelled.
+  claim every at, mark in result.marks {
+    if mark is :paired(partner) {
+      partner.pays_capitals
+        == (capitals != :ignored
+          and written[at].letters == expected[partner.expected].letters
+          and has_wrong_capitals(written, expected, Pair {
+            written: at,
+            expected: partner.expected,
+          }))
+    }
+  }
+
+  claim if capitals == :ignored { result.count(:capital) == 0 }
+
+  // No word pays for both its spelling and its capitals.
+  claim every mark in result.marks {
+    not (mark.is_charged_for(:spelling) and mark.is_charged_for(:capital))
+  }
+
   // The words that aren't charged as moved really are in the answer's order.
   claim every later in 0..written.size, earlier in 0..later {
     if result.marks[earlier] is :paired(first) and result.marks[later] is :paired(second) {
@@ -84,20 +108,30 @@ pub fn mark_words(written: [Word], expected: [Word], capitals: Capitals = :ignor
     }
   }
 
-  // A copy of the answer has no mistakes.
-  claim if is_copy(written, expected) {
+  // A copy of the answer has no mistakes, except in its capitals.
+  claim if capitals != :matched and is_copy(written, expected) {
     every kind: Kind { kind == :capital or result.count(kind) == 0 }
   }
 
   // Moving one word, however far and whatever words are repeated, is one mistake of order.
-  claim if is_within_one_move(written, expected) and not is_copy(written, expected) {
+  claim if capitals != :matched
+      and is_within_one_move(written, expected)
+      and not is_copy(written, expected) {
     every kind: Kind {
       kind == :capital or result.count(kind) == if kind == :order { 1 } else { 0 }
     }
   }
 
+  // Both hold for capitals too, once they're matched.
+  claim if capitals == :matched and is_exact_but_for_one_move(written, expected) {
+    every kind: Kind {
+      result.count(kind)
+        == if kind == :order and not is_exact_copy(written, expected) { 1 } else { 0 }
+    }
+  }
+
   pairing = if capitals == :matched {
-    align(with_capitals_spelled(written), with_capitals_spelled(expected))
+    align_by_capitals(written, expected)
   } else {
     align(written, expected)
   }
@@ -109,18 +143,52 @@ pub fn mark_words(written: [Word], expected: [Word], capitals: Capitals = :ignor
 
   prove if is_flawless(pairing, written, expected) {
     every kind: Kind {
-      marking.count(kind) == if kind == :order { written.size - pairing.in_order().size } else { 0 }
+      kind == :capital
+        or marking.count(kind)
+          == if kind == :order { written.size - pairing.in_order().size } else { 0 }
     }
   } by {
     prove marking.omitted.is_empty()
     only_order_is_charged(marking.marks)
   }
 
+  prove if capitals == :matched and is_exact_but_for_one_move(written, expected) {
+    marking.count(:capital) == 0
+  } by {
+    prove every mark in marking.marks { not mark.is_charged_for(:capital) }
+  }
+
   marking
 }
 
-fn with_capitals_spelled(words: [Word]) -> List<Word> {
-  words.map(word => word.with_capitals_spelled())
+// A word with other capitals is as poor a match here as one with other accents.
+fn align_by_capitals(written: [Word], expected: [Word]) -> Pairing {
+  claim result.expected_for.size == written.size and result.written_for.size == expected.size
+  claim every i in 0..written.size, j in 0..expected.size {
+    if result.expected_for[i] is none and result.written_for[j] is none {
+      written[i].letters != expected[j].letters
+    }
+  }
+
+  claim if is_exact_but_for_one_move(written, expected) {
+    is_flawless(result, written, expected)
+      and (every at, partner in result.expected_for {
+        partner is some(position) and written[at].capitals == expected[position].capitals
+      })
+      and result.in_order().size
+        == written.size - if is_exact_copy(written, expected) { 0 } else { 1 }
+  }
+
+  spelled = written.map(word => word.with_capitals_spelled())
+  right = expected.map(word => word.with_capitals_spelled())
+  prove every i in 0..written.size, j in 0..expected.size {
+    are_same(spelled[i], right[j]) == are_identical(written[i], expected[j])
+  } by {
+    spelling_tells_capitals(spelled[i], written[i], right[j], expected[j])
+  }
+
+  proof moves_carry_over(spelled, written, right, expected)
+  align(spelled, right)
 }
 
 fn marks_for(
@@ -141,6 +209,13 @@ fn marks_for(
       :extra => pairing.expected_for[at] is none
       :paired(partner) => pairing.expected_for[at] == partner.expected
         and partner.slip == slip_in(written[at], expected[partner.expected])
+        and partner.pays_capitals
+          == (capitals != :ignored
+            and partner.slip != :spelling
+            and has_wrong_capitals(written, expected, Pair {
+              written: at,
+              expected: partner.expected,
+            }))
         and partner.is_moved
           != pairing.in_order().has(Pair { written: at, expected: partner.expected })
     }
@@ -203,6 +278,23 @@ pub fn Marking.mistake_count(self) -> Int { Kind.all.sum(kind => Int(@count(kind
 
 // The same words are misspelled, wrongly accented, omitted and extra, and no fewer have moved.
 pub fn Marking.differs_only_by_moves(self, usual: Marking) -> Bool {
+  // It's true of any two that have no such mistakes.
+  claim if @marks.size == usual.marks.size
+      and @count(:order) >= usual.count(:order)
+      and every kind: Kind {
+        if kind is :spelling | :accent | :omitted | :extra {
+          @count(kind) == 0 and usual.count(kind) == 0
+        }
+      } {
+    result
+  }
+
+  claim if result {
+    every kind: Kind {
+      if kind is :spelling | :accent | :omitted | :extra { @count(kind) == usual.count(kind) }
+    }
+  }
+
   @omitted == usual.omitted
     and @count(:order) >= usual.count(:order)
     and [Kind.spelling, :accent, :extra].all(kind => @charges(kind) == usual.charges(kind))

@@ -6,7 +6,7 @@ import ./marking { Kind }
 import ./scoring {
   Amount, Assessment, Penalties, Points, best_assessment, best_reading, read_answers, score,
 }
-import ./words { Passage, is_copy, read_passage }
+import ./words { Passage, read_passage }
 
 // All that the command prints, given what its two files hold. It's none if there are no answers.
 pub fn mark_dictation(
@@ -24,7 +24,7 @@ pub fn mark_dictation(
 
   // An accepted answer gets full marks, whatever the penalties are.
   claim every answer in read_answers(answers_file) {
-    if is_copy(read_passage(text).words, answer.words) {
+    if penalties.accepts(read_passage(text).words, answer.words) {
       result is some(printed) and printed.ends_with(score_line(full_marks, full_marks))
     }
   }
@@ -46,7 +46,7 @@ pub fn mark_against_key(text: Str, key: Key, penalties: Penalties, full_marks: A
 
   // Any reading gets full marks, whatever the penalties are.
   claim every number in 0..key.reading_count {
-    if is_copy(read_passage(text).words, read_passage(key.reading(number)).words) {
+    if penalties.accepts(read_passage(text).words, read_passage(key.reading(number)).words) {
       result.ends_with(score_line(full_marks, full_marks))
     }
   }

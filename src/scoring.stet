@@ -3,7 +3,10 @@ import parallel
 import unicode
 import ./key { Key }
 import ./marking { Kind, Marking, mark_words }
-import ./words { Word, is_copy, is_within_one_move, read_passage, with_plain_line_ends }
+import ./words {
+  Word, exact_copies_are_copies, is_copy, is_exact_but_for_one_move, is_exact_copy,
+  is_within_one_move, read_passage, with_plain_line_ends,
+}
 
 pub type Points = Decimal(2)
 
@@ -75,15 +78,39 @@ pub data Assessment { answer: Answer, marking: Marking, lost: Points }
 
 // Writing an accepted answer costs nothing, and moving one of its words costs one penalty at most.
 spec fn is_fair(lost: Points, written: [Word], accepted: [Word], penalties: Penalties) -> Bool {
-  if is_copy(written, accepted) { return lost <= 0 }
-  if is_within_one_move(written, accepted) { lost <= penalties.order }
+  if penalties.accepts(written, accepted) { return lost <= 0 }
+  if penalties.accepts_but_for_one_move(written, accepted) { lost <= penalties.order }
+}
+
+// The text is the answer, with its capitals if they count.
+pub spec fn Penalties.accepts(self, written: [Word], accepted: [Word]) -> Bool {
+  if @capital is none { is_copy(written, accepted) } else { is_exact_copy(written, accepted) }
+}
+
+spec fn Penalties.accepts_but_for_one_move(self, written: [Word], accepted: [Word]) -> Bool {
+  if @capital is none { return is_within_one_move(written, accepted) }
+  is_exact_but_for_one_move(written, accepted)
 }
 
 // The usual line-up can't tell "Der" from "der", so when one of them moves it may take each for the
 // other. The move would then cost two capitals as well, so a line-up by capitals gets a try.
 fn marking_for(written: [Word], expected: [Word], penalties: Penalties) -> Marking {
+  claim result.marks.size == written.size
+  claim is_fair(penalties.total(result), written, expected, penalties)
+  claim if penalties.capital is none { result == mark_words(written, expected, :ignored) }
+  claim if penalties.capital is not none {
+    result == mark_words(written, expected, :charged)
+      or result == mark_words(written, expected, :matched)
+  }
+
+  // Trying the second line-up never costs the learner anything.
+  claim if penalties.capital is not none {
+    penalties.total(result) <= penalties.total(mark_words(written, expected, :charged))
+  }
+
   if penalties.capital is none { return mark_words(written, expected) }
 
+  proof exact_copies_are_copies(written, expected)
   usual = mark_words(written, expected, :charged)
   if usual.count(:capital) == 0 { return usual }
 
@@ -91,6 +118,12 @@ fn marking_for(written: [Word], expected: [Word], penalties: Penalties) -> Marki
   is_better = matched.differs_only_by_moves(usual)
     and (penalties.total(matched), matched.mistake_count())
       < (penalties.total(usual), usual.mistake_count())
+  prove if is_exact_but_for_one_move(written, expected) {
+    matched.differs_only_by_moves(usual)
+      and penalties.total(matched)
+        == if is_exact_copy(written, expected) { 0 } else { penalties.order }
+  }
+
   if is_better { matched } else { usual }
 }
 

@@ -33,6 +33,28 @@ pub spec fn is_within_one_move(written: [Word], expected: [Word]) -> Bool {
   }
 }
 
+pub spec fn are_identical(one: Word, other: Word) -> Bool {
+  are_same(one, other) and one.capitals == other.capitals
+}
+
+// A copy that has the same capitals too.
+pub spec fn is_exact_copy(written: [Word], expected: [Word]) -> Bool {
+  written.size == expected.size and every at, word in written { are_identical(word, expected[at]) }
+}
+
+// It's an exact copy, or would be if one word were put back in its place.
+pub spec fn is_exact_but_for_one_move(written: [Word], expected: [Word]) -> Bool {
+  is_exact_copy(written, expected) or any to in 0..written.size, from in 0..expected.size {
+    are_identical(written[to], expected[from])
+      and is_exact_copy(written.without(to), expected.without(from))
+  }
+}
+
+pub proof fn exact_copies_are_copies(written: [Word], expected: [Word]) {
+  claim if is_exact_copy(written, expected) { is_copy(written, expected) }
+  claim if is_exact_but_for_one_move(written, expected) { is_within_one_move(written, expected) }
+}
+
 // Texts that Unicode calls equivalent are read as the very same words, so nothing that comes later
 // can tell them apart.
 pub proof fn encoding_is_ignored(one: Str, other: Str) {
@@ -234,9 +256,24 @@ pub fn Word.is_same_as(self, other: Word) -> Bool {
   @letters == other.letters and @spelling == other.spelling
 }
 
+// Its spelling is a letter for the size of each of the word's, a space, and the word's own
+// spelling.
+pub spec fn spells_capitals_of(spelled: Word, word: Word) -> Bool {
+  size = word.capitals.size
+  spelled.letters == word.letters
+    and spelled.spelling.size > size
+    and (every at, is_capital in word.capitals {
+      spelled.spelling[at] == if is_capital { 'A' } else { 'a' }
+    })
+    and spelled.spelling[size] == ' '
+    and spelled.spelling[size + 1..] == word.spelling
+}
+
 // With its capitals as part of its spelling, a word differs from its copies of other sizes as it
 // would by an accent.
 pub fn Word.with_capitals_spelled(self) -> Word {
+  claim spells_capitals_of(result, self)
+
   sizes: List<Char> = @capitals.map(is_capital => if is_capital { 'A' } else { 'a' })
   Word { ..self, spelling: sizes + [' '] + @spelling }
 }
