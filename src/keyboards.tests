@@ -1,4 +1,5 @@
 // Draws a text as two different keyboards might have encoded it.
+import unicode
 
 // The ways of typing one thing are separated by |. They're listed by hand, from README.md and
 // NOTES.md. The pieces join up freely, so an accent or a dot may land on any letter.
@@ -41,6 +42,17 @@ pub fn on_first_keyboard(keys: [Keystroke]) -> Text {
 
 pub fn on_second_keyboard(keys: [Keystroke]) -> Text {
   keys.map(key => key.piece.typed(key.second)).join("")
+}
+
+// As on the second keyboard, but with capitals just where the first has them.
+pub fn with_the_same_capitals(keys: [Keystroke]) -> Text {
+  keys
+    .map(key => {
+      is_capital = key.piece.typed(key.first).chars.any(unicode.is_upper)
+      ways = key.piece.all_ways().filter(way => way.chars.any(unicode.is_upper) == is_capital)
+      ways[Int(key.second) % ways.size]
+    })
+    .join("")
 }
 
 pub fn Piece.all_ways(self) -> List<Text> { @ways.split('|').map(way => "{way}") }

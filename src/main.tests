@@ -1,7 +1,7 @@
 // These tests run the real main on a simulated machine.
 import unicode
 import server/scenarios { CommandResult, run_command, write_file }
-import ./keyboards { Keystroke, on_first_keyboard, on_second_keyboard }
+import ./keyboards { Keystroke, on_first_keyboard, on_second_keyboard, with_the_same_capitals }
 
 const example_text: [u8] = embed "../examples/learner.txt"
 const example_answers: [u8] = embed "../examples/answers.txt"
@@ -75,9 +75,9 @@ test "a perfect text gets full marks, whichever file has the combining accents" 
 }
 
 // The report from the tally on, which quotes neither text.
-fn verdict(answers: Str, text: Str) -> Text {
+fn verdict(answers: Str, text: Str, options: Str = "") -> Text {
   write_file("answers", answers)
-  report = run_command("- answers --out-of 1000", input: text).stdout
+  report = run_command("- answers --out-of 1000 {options}".trim(), input: text).stdout
   (_, tally) = report.cut_text("\nMistake ")
   (_, score) = report.cut_text("\nScore: ")
   tally else score else panic("there's no score")
@@ -589,5 +589,16 @@ test "--capital has the limits of the other penalties, and is in the help" with 
       == refusal("--capital: must be from 0 to 1000000 (see --help)")
     expect run_with_answers("Paris", "paris", "--capital 1000000").stdout.ends_with(" 0 / 20\n")
     expect run_command("--help").stdout.contains("--capital N   penalty for a word with wrong cap")
+  })
+}
+
+test "no keyboard changes what capitals cost" (keys: List<Keystroke>) with scenarios {
+  // The second keyboard's own capitals make the answer's differ from the text's.
+  texts = [on_first_keyboard(keys), with_the_same_capitals(keys)].map(it => "{it} fin")
+  answer = "{on_second_keyboard(keys)} fin"
+  with_example(() => {
+    expect verdict(answer, texts[0], "--capital 1") == verdict(answer, texts[1], "--capital 1")
+    expect verdict(texts[0], answer, "--capital 1") == verdict(texts[1], answer, "--capital 1")
+    expect verdict(texts[0], texts[1], "--capital 1") == "1000 / 1000\n"
   })
 }

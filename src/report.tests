@@ -5,6 +5,8 @@ table Sample | text: Str {
   a          | "a"
   a_grave    | "à,"
   le         | "Le"
+  small_le   | "le"
+  big_ete    | "ÉTÉ"
   chat       | "chat"
   chats      | "chats.\n"
   ete        | "ete"
@@ -17,7 +19,12 @@ type Hundredths = Int where 0 <= it <= 100_000_000
 type Line = List<Sample> where 1 <= it.size <= 20
 type Lines = List<Line> where 1 <= it.size <= 3
 
-const kinds: List<Text> = ["spelling", "accent", "omitted", "extra", "order"]
+// The tally's rows, each with its price. A sixth price is for capitals.
+fn rows_for(prices: [Hundredths]) -> List<(Text, Int)> {
+  var rows: List<(Text, Int)> = [("spelling", prices[0]), ("accent", prices[1])]
+  if prices.get(5) is some(price) { rows.push(("capital", price)) }
+  rows + [("omitted", prices[2]), ("extra", prices[3]), ("order", prices[4])]
+}
 
 const cent: Points = 0.01
 
@@ -50,6 +57,7 @@ fn penalties_of(prices: [Hundredths]) -> Penalties {
     omitted: amount(prices[2]),
     extra: amount(prices[3]),
     order: amount(prices[4]),
+    capital: prices.get(5).map(price => amount(price)),
   }
 }
 
@@ -71,9 +79,10 @@ fn line_of(samples: [Sample]) -> Text { text_of(samples).replace("\n", "") }
 test "the tally and the score add up the corrections that are printed above them" (
   text: List<Sample>,
   answers: Lines,
-  prices: [Hundredths; 5],
+  all_prices: [Hundredths; 6],
   out_of: Hundredths,
 ) {
+  prices = all_prices[..each(5, 6)]
   sections = sections_of(text_of(text), answers.map(line_of).join("\n"), prices, out_of)
   numbers = numbers_in(sections[1])
   if sections[2] == "No mistakes." {
@@ -90,26 +99,27 @@ test "the tally and the score add up the corrections that are printed above them
 
   rows = cells(sections[3])
   var lost = 0
-  for at, kind in kinds {
+  kinds = rows_for(prices)
+  for at, (kind, price) in kinds {
     count = corrections.count(row => row[1] == kind)
     row = rows[at + 1]
     expect (row[0], row[1]) == (kind, "{count}")
-    expect (hundredths_in(row[2]), hundredths_in(row[3])) == (prices[at], count * prices[at])
-    lost += count * prices[at]
+    expect (hundredths_in(row[2]), hundredths_in(row[3])) == (price, count * price)
+    lost += count * price
   }
 
-  expect sections.size == 5 and rows.size == 7
-  expect (rows[6][0], rows[6][1], hundredths_in(rows[6][2]))
-    == ("total", "{corrections.size}", lost)
+  expect sections.size == 5 and rows.size == kinds.size + 2
+  total = rows[kinds.size + 1]
+  expect (total[0], total[1], hundredths_in(total[2])) == ("total", "{corrections.size}", lost)
   expect score_in(sections) == (max(out_of - lost, 0), out_of)
 }
 
 test "the printed score is the best that any one answer gives, and the heading names it" (
   text: List<Sample>,
   answers: Lines,
-  prices: [u16; 5],
+  prices: [u16; 6],
 ) {
-  (small, out_of) = (prices.map(price => Hundredths(price)), 100_000_000)
+  (small, out_of) = (prices[..each(5, 6)].map(price => Hundredths(price)), 100_000_000)
   lines = answers.map(line_of)
   alone = lines.map(line => sections_of(text_of(text), line, small, out_of))
   together = sections_of(text_of(text), lines.join("\n"), small, out_of)
@@ -123,14 +133,14 @@ test "the printed score is the best that any one answer gives, and the heading n
 test "any line of the answers file gets full marks, however the lines end" (
   lines: List<Text>,
   pick: u8,
-  prices: [Hundredths; 5],
+  prices: [Hundredths; 6],
 ) {
   if lines.is_empty() { return }
 
   // The last word keeps an answer from being empty.
   answers = lines.map(line => "{line.replace("\n", " ").replace("\r", " ")} fin")
   file = answers.join(each("\n", "\r\n", "\r"))
-  sections = sections_of(answers[Int(pick) % answers.size], file, prices, 2000)
+  sections = sections_of(answers[Int(pick) % answers.size], file, prices[..each(5, 6)], 2000)
   expect sections[2] == "No mistakes." and score_in(sections) == (2000, 2000)
 }
 
@@ -147,12 +157,12 @@ type Snippets = List<Snippet> where it.size <= 8
 test "a key gives the report that its readings would give as accepted answers" (
   text: Snippets,
   key: DrawnKey,
-  small: [SmallPrice; 5],
+  small: [SmallPrice; 6],
 ) {
   // The first word keeps a reading from being empty.
   readings = key.readings().map(reading => "il {reading}")
   written = "il {text.map(snippet => snippet.text).join(" ")}"
-  prices = small.map(price => Hundredths(price))
+  prices = small[..each(5, 6)].map(price => Hundredths(price))
   with_key = sections_with_key(written, "il {key.text()}", prices)
   choice = if readings.size == 1 { "" } else { ", the best of {readings.size} readings" }
   expect with_key[0] == "Marked against the key{choice}."
@@ -161,10 +171,10 @@ test "a key gives the report that its readings would give as accepted answers" (
 
 test "any reading gets full marks, and one of its words moves for one order penalty at most" (
   key: DrawnKey,
-  prices: [u8; 5],
+  prices: [u8; 6],
   picks: [u8; 3],
 ) {
-  (typed, cents) = ("il {key.text()}", prices.map(price => Hundredths(price)))
+  (typed, cents) = ("il {key.text()}", prices[..each(5, 6)].map(price => Hundredths(price)))
   readings = key.readings()
   reading = "il {readings[Int(picks[0]) % readings.size]}"
   expect sections_with_key(reading, typed, cents)[2..] == ["No mistakes.", "Score: 20 / 20\n"]
