@@ -63,6 +63,13 @@ tr '\n' ' ' < key | awk -F '[{}]' '{
 "$PROGRAM" text answers | tail -n +2 > written_out
 tail -n +2 report | cmp - written_out
 
+# The same copy with no capitals pays for the first word of each of its ten sentences.
+tr A-Z a-z < text > small
+timeout "${SECONDS_PER_COPY:-20}" "$PROGRAM" small key --key --capital 0.5 > report \
+  || { echo "the copy's capitals weren't marked in time"; exit 1; }
+expect_line 'capital      10   0.5     5'
+expect_line 'Score: 5 / 20'
+
 # The most readings that a key may have. The learner wrote the last, and moved one word.
 awk 'BEGIN { for (n = 1; n <= 16; n++) printf "{clé%d|clef%d}\n", n, n }' > key
 awk 'BEGIN { for (n = 2; n <= 16; n++) printf "clef%d ", n; print "clef1" }' > text

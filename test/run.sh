@@ -26,6 +26,11 @@ expect_line 'Score: 17 / 20'
 # The same text from a pipe gets the same report.
 cat text | "$PROGRAM" - answers --order 3 | cmp - report
 
+# Every word has wrong capitals, and the moved one pays for its place too.
+tr t T < text | "$PROGRAM" - answers --order 3 --capital 0.01 --out-of 100 > report
+expect_line 'capital    3000  0.01    30'
+expect_line 'Score: 67 / 100'
+
 # Reading takes time in proportion to the text, whichever characters are piled on one letter. These
 # are a dot below, a dot above, a comma below, a stroke, a soft hyphen, an apostrophe and ŀ.
 pile() { awk -v c="$(printf "$1")" 'BEGIN { for (n = 0; n < 200000; n++) printf "%s", c }'; }
