@@ -1,7 +1,8 @@
 # Dictation error marker
 
 Marks a learner's dictation against the teacher's accepted answers. It sorts the mistakes into
-spelling, accents, omitted words, extra words and word order, and prints a marked copy with a score.
+spelling, accents, omitted words, extra words and word order, and capitals if you ask. It prints a
+marked copy with a score.
 
 Build it with `stet release -o out/dictation`, and then:
 
@@ -38,6 +39,43 @@ places.
 
 It exits with 0 whatever the score, with 2 if it can't use its input, and with 3 if it can't write
 the report.
+
+## Capitals
+Capitals count only with `--capital N`, the penalty for a word with wrong capitals. It has the same
+limits as the other penalties, and works with or without `--key`. With 0, the mistakes are shown but
+cost nothing. Against "Hier, Éric a quitté l'Italie.":
+
+    $ echo "Hier, eric a quitté l'ITALIE." | out/dictation - answers.txt --capital 0.25
+    Marked against the answer on line 1.
+
+    Hier, [eric]¹ a quitté [l'ITALIE]².
+
+    1  accent   "eric" should be "Éric"
+    1  capital  "eric" should be "Éric"
+    2  capital  "l'ITALIE" should be "l'Italie"
+
+    Mistake   Count  Each  Lost
+    spelling      0     1     0
+    accent        1   0.5   0.5
+    capital       2  0.25   0.5
+    omitted       0     1     0
+    extra         0     1     0
+    order         0   0.5     0
+    total         3           1
+
+    Score: 19 / 20
+
+- A word has wrong capitals if any letter is a capital where the word that it stands for has a small
+  one, or the reverse, in any script. It pays once, however many letters are wrong.
+- A misspelled or extra word doesn't also pay for capitals. A word with wrong accents does.
+- Punctuation still doesn't count, so a word's first letter is free in two cases. It may be a capital
+  if the learner's word opens a sentence. It may be small if the answer's word opens a sentence and
+  the learner's doesn't.
+- A word opens a sentence if it's the first, or if there's a `.`, `!`, `?` or `…` between it and the
+  word before. **Abbreviations are no exception.** In "M. Dupont", "Dupont" opens a sentence, so
+  "M dupont" isn't marked, and neither is the capital in "etc. Et".
+- A text with wrong capitals is lined up twice, in case a moved "der" was taken for a "Der". So it
+  takes a little over twice the times that are given below, and 10,000 words with no capitals take 3 s.
 
 ## A key with choices
 With `--key`, the second file is the passage written once, and a line break counts as a space. This
@@ -96,9 +134,9 @@ A longer passage or text takes longer, by up to the square of its length.
 
 ## How it marks
 - The score is full marks less the penalties, and never below zero.
-- Capitals and punctuation don't count. A hyphen separates words. An apostrophe inside a word is
-  part of its spelling.
-- A word pays at most one spelling or accent penalty, and at most one order penalty.
+- Punctuation doesn't count, and nor do capitals without `--capital`. A hyphen separates words. An
+  apostrophe inside a word is part of its spelling.
+- A word pays at most one spelling or accent penalty, one for capitals and one for order.
 - An accented Latin letter is the same whether it's stored as one character or with combining
   marks. So are ligatures such as ﬁ and œ, Catalan's ŀl and l·l, full-width letters, and straight
   and curly apostrophes.
@@ -113,10 +151,12 @@ Proved, for every run that finishes:
   whole report stays the same, score included. That goes for a key too, though it's only tested
   that a key is refused in both encodings or in neither.
 - **An accepted answer gets full marks.** If the words that were read from the text are those of any
-  answer, the report ends with full marks, whatever the penalties are.
+  answer, the report ends with full marks, whatever the penalties are. With `--capital`, here and in
+  the next two points, the words must have the answer's own capitals.
 - **One moved word costs one order penalty.** If that's the only difference from an answer, the
   marking against it has one mistake of order and no other, however far the word went and whatever
-  words repeat. The learner loses no more than that penalty.
+  words repeat. The learner loses no more than that penalty. With `--capital`, only that last
+  sentence is proved.
 - **A key costs what its readings do.** The learner loses exactly the points that they'd lose with
   the words of each reading as an accepted answer. So any reading gets full marks, and moving one of
   its words loses one order penalty at most. Working out the readings is only tested.
@@ -127,6 +167,9 @@ Proved, for every run that finishes:
 - A word is charged for spelling or accents exactly when it differs in that way from the word that
   it stands for. Given what each word stands for, as few as possible are charged as moved, and the
   rest are in the answer's order.
+- **Capitals.** With `--capital`, a word is charged for them once if they break the rule above and it
+  isn't misspelled or extra, and otherwise not at all. Without it, no word is. Finding a word's
+  capitals, and which words open a sentence, is only tested.
 - The points lost are each penalty times the count of its mistakes, and the marking against no other
   answer loses fewer. The report ends with full marks less those points, or with zero.
 - The list of corrections has as many of each kind as are charged.
@@ -146,6 +189,11 @@ The proofs start from words that have been read, and stop at the layout. These a
   other mistake, and they're never more than two mistakes together.
 - **Several moves.** Drawn shuffles of look-alikes have nothing omitted or extra, and just as many
   mistakes as the fewest moves that would put them right.
+- **Capitals.** Every capital in Unicode is told from its small letter, drawn words are judged letter by
+  letter, and drawn texts cost the same on two keyboards. In drawn dictations, `--capital` doesn't
+  change which words are misspelled, wrongly accented, omitted or extra, and with 0 it doesn't change
+  the score. Among other mistakes, a moved word that the answer has in two sizes has only fixed
+  examples, and may still be taken for its other copy and charged for capitals.
 - **The printed report.** Drawn reports are read back, and their marks, tally and score are checked
   against their corrections. The wording, the options and the choice between answers that cost the
   same have fixed examples.
