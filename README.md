@@ -146,33 +146,35 @@ A longer passage or text takes longer, by up to the square of its length.
   take about 1 s and 100 MB, or 20 s if the text has nothing to do with the answer.
 
 ## What's proved, and what's tested
-Proved, for every run that finishes:
-- **Encoding.** If either file is replaced by one with the same Unicode decomposition (NFD), the
-  whole report stays the same, score included. That goes for a key too, though it's only tested
-  that a key is refused in both encodings or in neither.
-- **An accepted answer gets full marks.** If the words that were read from the text are those of any
-  answer, the report ends with full marks, whatever the penalties are. With `--capital`, here and in
-  the next two points, the words must have the answer's own capitals.
-- **One moved word costs one order penalty.** If that's the only difference from an answer, the
-  marking against it has one mistake of order and no other, however far the word went and whatever
-  words repeat. The learner loses no more than that penalty. With `--capital`, only that last
-  sentence is proved.
+Proved, for every run that prints a report:
+- **Encoding.** The whole report is the same, score included, whether an accented letter in either file
+  is stored as one character or with combining marks. That covers the forms that Unicode calls
+  equivalent (NFD). It's only tested that a faulty key is refused in both encodings.
+- **An accepted answer gets full marks,** whatever the penalties are.
+- **One moved word costs one order penalty at most,** if that's the only difference from an answer,
+  however far the word went and whatever words repeat. Without `--capital`, it's marked against that
+  answer as exactly one mistake, of order. "Peut-être" is two words, so this doesn't cover it.
 - **A key costs what its readings do.** The learner loses exactly the points that they'd lose with
-  the words of each reading as an accepted answer. So any reading gets full marks, and moving one of
-  its words loses one order penalty at most. Working out the readings is only tested.
+  each reading as an accepted answer, so the two rules above hold for a key too.
 - No word is marked as extra while a word with the same letters is marked as omitted, even if their
-  accents differ. That a moved word isn't taken for a misspelling of another is only tested.
+  accents differ. Among other mistakes, a moved word may still be taken for a misspelling of another.
 - Each written word gets one verdict. Each word of the answer is either omitted, once, or has exactly
   one written word standing for it.
 - A word is charged for spelling or accents exactly when it differs in that way from the word that
   it stands for. Given what each word stands for, as few as possible are charged as moved, and the
   rest are in the answer's order.
-- **Capitals.** With `--capital`, a word is charged for them once if they break the rule above and it
-  isn't misspelled or extra, and otherwise not at all. Without it, no word is. Finding a word's
-  capitals, and which words open a sentence, is only tested.
-- The points lost are each penalty times the count of its mistakes, and the marking against no other
-  answer loses fewer. The report ends with full marks less those points, or with zero.
+- **Capitals.** With `--capital`, a word pays for them once if the capitals that were found in it break
+  the rules under "Capitals", and otherwise not at all. A misspelled or extra word never pays, and
+  without the option no word does. Finding a word's capitals, and which words open a sentence, is only
+  tested, and has a known bug: "NOEL" for "NOËL" is charged for capitals (see REVIEWS.md).
+- The points lost are each penalty times the count of its mistakes, and no other answer would have
+  cost fewer. The report ends with full marks less those points, or with zero.
 - The list of corrections has as many of each kind as are charged.
+
+With `--capital`, full marks and the cost of a move are proved only if every word keeps exactly the
+capitals that it has in the answer. That leaves out a first letter that rightly changes size, as in
+"Il pleut hier" for "Hier il pleut". If the answer repeats the moved word, such a move can wrongly cost
+a capital too (see REVIEWS.md).
 
 The proofs start from words that have been read, and stop at the layout. These are only tested:
 - **Reading.** Splitting a text into words and a file into answers, and telling letters from accents.
@@ -192,8 +194,8 @@ The proofs start from words that have been read, and stop at the layout. These a
 - **Capitals.** Every capital in Unicode is told from its small letter, drawn words are judged letter by
   letter, and drawn texts cost the same on two keyboards. In drawn dictations, `--capital` doesn't
   change which words are misspelled, wrongly accented, omitted or extra, and with 0 it doesn't change
-  the score. Among other mistakes, a moved word that the answer has in two sizes has only fixed
-  examples, and may still be taken for its other copy and charged for capitals.
+  the score. A word that comes in two sizes, as in "Sie sie", may be taken for its other copy and
+  charged for capitals, if one of them is omitted, extra, or moved among other mistakes.
 - **The printed report.** Drawn reports are read back, and their marks, tally and score are checked
   against their corrections. The wording, the options and the choice between answers that cost the
   same have fixed examples.
