@@ -59,3 +59,59 @@ Without it:
 - If `--key` is forgotten for a passage of several lines with no choices, a learner who writes just one
   of its lines gets 20. Only the report's first line hints at it.
 - UTF-16 text with no byte-order mark and no accents isn't refused: "le chat" for "le chat" gets 14.
+
+## 2027-01-06, second review, at 01fa416
+Looked where the first review didn't, so mostly without `--capital`. Tried about 120 texts by hand:
+punctuation against and inside words, slips in writing a key, uneven penalties, and text that resembles
+a report. Tried 43 command lines, with links, pipes, a file cut short, a full disk and the report fed
+back in. Compared about 90,000 French, Spanish, German and English copies with the mistakes that were
+planted in them, such as no accents at all, stopping early, skipping a passage, writing it twice and
+moving phrases. Timed 10,000 words rearranged, 30,000 words, 1,000 answers, a word of 1 MB and a choice
+of 65536 forms. The slowest took 7 s. Nothing panicked.
+
+As above, the learner's text comes first, and penalties not named are the defaults.
+
+### Bugs
+1. **A quotation mark after an apostrophe costs two points, in a copy with no mistake.**
+   - Input: `Il lit l'Odyssée.` for `Il lit l'« Odyssée ».`, with or without `--key`.
+   - Right: 20 / 20. Every letter and the apostrophe are there, and README.md and `--help` say that
+     punctuation doesn't count. `Il lit le Cid.` for `Il lit le « Cid ».` does get 20.
+   - Seen: `omitted "l" is missing` and `spelling "l'Odyssée" should be "Odyssée"`, 18 / 20. It needs no
+     space: `d'amour` for `d'“amour”` gets 18 too. So do `qu'il viendra` for `qu'« il viendra »`,
+     `Titanic's` for `"Titanic"'s`, and the learner's own quotation marks in `l'"Odyssée"` for
+     `l'Odyssée`.
+2. **In a copy typed without accents, one moved word can cost two order penalties.**
+   - Input: "Il a lui demande a boire." for "Il lui a demandé à boire."
+   - Right: two accent mistakes and one of order, 18.5 / 20. By SPEC.md and rule 2 of NOTES.md, a moved
+     word costs one order penalty. The move alone loses 0.5, and the accents alone lose 1.
+   - Seen: 18 / 20. The first "a", which needs no accent, "should be "à"" and "belongs after "demandé"".
+     "demande", which hasn't moved, is charged for order, and the "a" that lacks its accent isn't marked.
+     "Hier, a il parle a sa mere." for "Hier, il a parlé à sa mère." likewise gets 17.5, not 18, with or
+     without `--key`. It showed in 5 of 534 single moves in short sentences with their accents dropped.
+     README.md warns of tangled passages, but here two neighbors have changed places, and the answer
+     repeats no word.
+
+### Known gaps, for the owner to decide
+README.md or NOTES.md implies each of these, but each could hurt a user.
+
+- **A slip in a key can mark a right copy wrong, with no warning.** Each of these gets 18:
+  - "un paquet de ouate" for `un paquet {de |d'}ouate`, which is told to write "deouate". German
+    "so dass" for `so{ |}dass` is the same.
+  - "parti rentré" for `{Marie-Ève=parti|partie} {Marie-Ève=rentré|rentrée}`. A name with a hyphen, a
+    space or a `_` becomes words of the first form.
+  - "partie rentrée" for `{moi=parti|moi=partie} {moi=rentré|moi=rentrée}`.
+- **Sentences that change places can bring false misspellings.** "Les enfants sont dehors. Un vent
+  froid souffle très fort depuis ce matin. Paul cherche son ballon.", for the same with its first and
+  last sentences exchanged, is told that "sont" should be "son", and the reverse. It gets 15, where
+  eight moves would give 16. Of 5,079 drawn exchanges of two phrases, 411 cost more than their moves.
+- **Nonsense can beat an honest copy, if spelling costs less than an omission.** With `--spelling 0.5
+  --omitted 2`, eleven words "x" for "Hier, le petit élève a perdu sa clé dans la forêt." get 14.5. The
+  first eight words, all right, get 14.
+- **A title in the file of answers is an accepted answer.** With "Dictée 3" on the line above that
+  sentence, an empty copy gets 18.
+- **Full stops and hyphens inside a word count.** "SNCF" for "S.N.C.F." loses four points, and "pm" for
+  "p.m." two. So does "petit" when it's broken over two lines as "pe-" and "tit".
+- **An apostrophe that ends a word never counts.** "the dogs bowls" for "the dogs' bowls" and "un po di
+  pane" for "un po' di pane" get 20. So does "5 degrés" for "-5 degrés".
+- **Answers parted by U+2028, NEL, a vertical tab or a form feed are read as one.** A copy of the first
+  then has every word of the second omitted.
