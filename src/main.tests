@@ -602,3 +602,57 @@ test "no keyboard changes what capitals cost" (keys: List<Keystroke>) with scena
     expect verdict(texts[0], texts[1], "--capital 1") == "1000 / 1000\n"
   })
 }
+
+// The last line of the report.
+fn score_for(text: Str, answers: Str, options: Str = "") -> Text {
+  run_with_answers(answers, text, options).stdout.lines().last() else panic("there's no report")
+}
+
+test "quotation marks at an apostrophe cost nothing" with scenarios {
+  (text, answers) = each(
+    ("Il lit l'Odyssée.", "Il lit l'« Odyssée »."),
+    ("Titanic's", `"Titanic"'s`),
+    (`l'"Odyssée"`, "l'Odyssée"),
+  )
+  with_example(() => {
+    expect score_for(text, answers, each("", "--key", "--capital 1")) == "Score: 20 / 20"
+  })
+}
+
+test "a correction names a word without its quotation marks" with scenarios {
+  answers = "Il lit l'« Odyssée » et dit qu’« il viendra ».\n"
+  (text, marked) = each(
+    ("Il lit l'Odyssee et dit qu'il viendra.\n", "Il lit [l'Odyssee]¹ et dit qu'il viendra."),
+    ("Il lit l'“Odyssee” et dit qu'il viendra.\n", "Il lit [l'“Odyssee]¹” et dit qu'il viendra."),
+  )
+  expected = """
+    Marked against the answer on line 1.
+
+    {marked}
+
+    1  accent  "l'Odyssee" should be "l'Odyssée"
+
+    Mistake   Count  Each  Lost
+    spelling      0     1     0
+    accent        1   0.5   0.5
+    omitted       0     1     0
+    extra         0     1     0
+    order         0   0.5     0
+    total         1         0.5
+
+    Score: 19.5 / 20
+    """
+  with_example(() => {
+    expect run_with_answers(answers, text) == CommandResult { stdout: "{expected}\n" }
+  })
+}
+
+test "the marked copy keeps the learner's quotation marks" with scenarios {
+  answers = "The bowls are the dogs', said Titanic's cook, who reads l'Odyssée.\n"
+  text = "\"The bowls are the dogs'\" said “Titanic”'s cook, who reads l'« Odyssée ».\n"
+  with_example(() => {
+    expect run_with_answers(answers, text) == CommandResult {
+      stdout: "Marked against the answer on line 1.\n\n{text}\nNo mistakes.\n\nScore: 20 / 20\n",
+    }
+  })
+}
