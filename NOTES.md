@@ -42,6 +42,9 @@
 - A comma below g, k, l, n, r, s or t is the same as a cedilla, so ş and ţ are ș and ț.
 - An accent on a dotless ı or ȷ is on an i or a j, and a combining dot on any of them adds nothing.
 - The ʻ of Uzbek and Hawaiian is an apostrophe, so it doesn't count at the start or end of a word.
+- A full-width ＂ at an apostrophe is the same as a plain one, and a line break just inside guillemets
+  is white space like any other. Such a word is marked from its first letter to its last, as in
+  `[l'« Odyssee]¹ »`.
 - Catalan's l·l is part of one word, whether it's typed with ŀ, a middle dot or a look-alike such as •.
   Leaving the dot out is a misspelling. A middle dot anywhere else separates words.
 - ŉ is the same as 'n, and a Roman numeral such as Ⅳ is the same as its letters.

@@ -136,6 +136,14 @@ A longer passage or text takes longer, by up to the square of its length.
 - The score is full marks less the penalties, and never below zero.
 - Punctuation doesn't count, and nor do capitals without `--capital`. A hyphen separates words. An
   apostrophe inside a word is part of its spelling.
+- The quotation marks `"`, `“`, `”`, `„`, `«` and `»` don't split a word where they stand between an
+  apostrophe and a letter or digit, and nor does white space there that's just after `«` or just before
+  `»`. So `l'« Odyssée »` is "l'Odyssée", and `"Titanic"'s` is "Titanic's". The marked copy keeps the
+  marks, and a correction names the word without them. **The rule's limits:**
+  - Any other space or sign still separates words, as in `l' « Odyssée »`, `l'" Odyssée "`,
+    `l'‹Odyssée›`, `l'‘Odyssée’` and `l'(Odyssée)`.
+  - A mark with no apostrophe beside it still splits a word, so `"Titanic"s` is two.
+  - Guillemets that point inward get no exception, so the German `Hans' »Faust«` is read as one word.
 - A word pays at most one spelling or accent penalty, one for capitals and one for order.
 - An accented Latin letter is the same whether it's stored as one character or with combining
   marks. So are ligatures such as ﬁ and œ, Catalan's ŀl and l·l, full-width letters, and straight

@@ -86,7 +86,7 @@ fn key_in(decomposed: Str) -> Key {
   key
 }
 
-// No word has a space in it, so this can stop at the first one and leave the rest unread.
+// Any piece with a letter in it will do, so this can stop at the first and leave the rest unread.
 fn has_words(text: Str) -> Bool {
   text.words().any(piece => not read_passage(piece).words.is_empty())
 }

@@ -66,7 +66,7 @@ fn MarkedCopy.add_omissions(
   for position in positions {
     number = @next_number()
     @text.add("{before}[…]{superscript(number)}{after}")
-    advice = "\"{expected[position].shown}\" is missing"
+    advice = "\"{expected[position].name()}\" is missing"
     @corrections.push(Correction { number, kind: :omitted, advice })
   }
 }
@@ -80,16 +80,16 @@ fn MarkedCopy.add_word(edit self, word: Word, mark: Mark, expected: [Word]) {
   kinds = Kind.all.filter(kind => mark.is_charged_for(kind))
   @text.add(if kinds.is_empty() { word.shown } else { "[{word.shown}]{superscript(number)}" })
   for kind in kinds {
-    advice = "\"{word.shown}\" {remedy(mark, kind, expected)}"
+    advice = "\"{word.name()}\" {remedy(mark, kind, expected)}"
     @corrections.push(Correction { number, kind, advice })
   }
 }
 
 fn remedy(mark: Mark, kind: Kind, expected: [Word]) -> Text {
   :paired(partner) = mark else return "isn't needed"
-  if kind != :order { return "should be \"{expected[partner.expected].shown}\"" }
+  if kind != :order { return "should be \"{expected[partner.expected].name()}\"" }
   if partner.expected == 0 { return "belongs at the start" }
-  "belongs after \"{expected[partner.expected - 1].shown}\""
+  "belongs after \"{expected[partner.expected - 1].name()}\""
 }
 
 const superscript_digits: [Char; 10] = ['⁰', '¹', '²', '³', '⁴', '⁵', '⁶', '⁷', '⁸', '⁹']

@@ -28,6 +28,14 @@ test "each marked word has a number, which its corrections share" {
 expect marked("fort il pleut", "il pleut fort").corrections[0].advice
   == `"fort" belongs after "pleut"`
 
+test "no correction has the quotation marks at an apostrophe, and the marked copy has them all" {
+  shown = marked("d'«\u{a0}ici » l'« eau » « c »'est j'„ai“", "l'« eau » « c »'est d'“ici” « A »'s")
+  expect shown.text == "[d'«\u{a0}ici]¹ » l'« eau » « c »'est [j'„ai]²“"
+  expect shown.corrections.map(correction => correction.advice)
+    == [`"d'ici" belongs after "c'est"`, `"j'ai" should be "A's"`]
+  expect marked("", "l'« eau »").corrections[0].advice == `"l'eau" is missing`
+}
+
 test "an omission is shown on its own side of the punctuation" {
   answer = "Hier il pleut fort. Alors je dors bien."
   expect marked("« Il pleut. Je dors. »", answer).text

@@ -3,7 +3,7 @@ import unicode
 
 pub data Word {
   before: Text,          // The spaces and punctuation that lead up to the word.
-  shown: Text,           // The word with its capitals, for the report.
+  shown: Text,           // The word as it was typed, for the report.
   spelling: List<Char>,  // The word in lower case, with each accent after its letter.
   letters: List<Char>,   // The spelling without its accents.
   letter_bits: u64,      // A bit for each of those letters. Different letters may share one.
@@ -66,9 +66,14 @@ pub proof fn encoding_is_ignored(one: Str, other: Str) {
 fn split(decomposed: Str) -> Passage {
   chars = with_punctuation_apart(decomposed).char_list().filter(c => not is_invisible(c))
   var words = List<Word>(), before = "", word = ""
+  var joined_until: Size = 0
   for at, c in chars {
     previous = if word.is_empty() { none } else { chars.get(at - 1) }
-    if continues_word(c, previous, next: chars.get(at + 1)) {
+    if previous is not none and at > joined_until and past_apostrophe(chars, at) is some(letter) {
+      joined_until = letter
+    }
+
+    if at < joined_until or continues_word(c, previous, next: chars.get(at + 1)) {
       word.push_char(c)
       continue
     }
@@ -91,13 +96,29 @@ fn with_punctuation_apart(text: Str) -> Text {
   text.replace("ŀ", "l·").replace("Ŀ", "L·").replace("ŉ", "ʼn")
 }
 
+// An apostrophe belongs to a word only between two of its letters, and quotation marks may stand on
+// either side of it. If that's what comes at `start`, this returns where the second letter is.
+fn past_apostrophe(chars: [Char], start: Size) -> Size? {
+  apostrophe = past_quotes(chars, start)
+  if not is_apostrophe(try chars.get(apostrophe)) { return none }
+  letter = past_quotes(chars, apostrophe + 1)
+  if starts_word(try chars.get(letter)) { letter } else { none }
+}
+
+// Skips quotation marks, and the white space that French puts just after « and just before ».
+fn past_quotes(chars: [Char], start: Size) -> Size {
+  var at = start
+  loop {
+    end = at + (chars[at..].find_where(c => not c.is_space()) else chars.size - at)
+    if chars.get(at - 1) == '«' or chars.get(end) == '»' { at = end }
+    if not (chars.get(at) is some(c) and is_quote(c)) { return at }
+    at += 1
+  }
+}
+
 // `previous` is the last character of the word so far, or none between words.
 fn continues_word(c: Char, previous: Char?, next: Char?) -> Bool {
   last = previous else return starts_word(c)
-
-  // An apostrophe belongs to a word only between two of its letters. Elsewhere it's a quotation
-  // mark.
-  if is_apostrophe(c) { return next is some(following) and starts_word(following) }
 
   // Catalan's l·l is inside a word. Any other middle dot separates words, as a hyphen does.
   if is_middle_dot(c) {
@@ -124,6 +145,19 @@ fn is_apostrophe(c: Char) -> Bool {
 // And any of these where a middle dot is meant.
 fn is_middle_dot(c: Char) -> Bool { c is '·' | '•' | '‧' | '∙' | '⋅' }
 
+// The last is the full-width form of the first.
+fn is_quote(c: Char) -> Bool { c is '"' | '“' | '”' | '„' | '«' | '»' | '\u{ff02}' }
+
+// A word has white space only beside a quotation mark.
+fn without_quotes(word: Str) -> Text {
+  var bare = ""
+  for c in word.chars {
+    if not (is_quote(c) or c.is_space()) { bare.push_char(c) }
+  }
+
+  bare
+}
+
 fn is_mark(c: Char) -> Bool {
   unicode.category(c) is :nonspacing_mark | :spacing_mark | :enclosing_mark
 }
@@ -134,7 +168,7 @@ pub fn is_invisible(c: Char) -> Bool { unicode.is_default_ignorable(c) }
 fn is_latin(c: Char) -> Bool { unicode.script(c) is :latin }
 
 fn Word.new(take before: Text, typed: Str) -> Word {
-  plain = plain_form(typed)
+  plain = plain_form(without_quotes(typed))
   spelling = spelling_of(plain)
   letters = without_accents(spelling)
   var letter_bits: u64 = 0
@@ -250,6 +284,9 @@ table base_letter(c: Char) -> Char {
   'ı'  => 'i'
   else => c
 }
+
+// The word as a correction names it.
+pub fn Word.name(self) -> Text { without_quotes(@shown) }
 
 // Capitals and punctuation aside, there's no difference between the two.
 pub fn Word.is_same_as(self, other: Word) -> Bool {

@@ -23,7 +23,7 @@ fn gaps_of_length(length: Int) -> List<List<Char>> {
 }
 
 // What's left of a gap without its quotation marks, and the spaces just inside its guillemets.
-fn without_quotes(gap: [Char]) -> Text {
+fn unquoted(gap: [Char]) -> Text {
   var left = ""
   for at, c in gap {
     is_padding =
@@ -36,7 +36,7 @@ fn without_quotes(gap: [Char]) -> Text {
 
 test "two letters are one word just where an apostrophe joins them, quotation marks aside" {
   for gap in gaps_of_length(each(1..=5)) {
-    plain = if without_quotes(gap) == "'" { "l'a" } else { "l a" }
+    plain = if unquoted(gap) == "'" { "l'a" } else { "l a" }
     expect spellings("l{gap.map(c => "{c}").join("")}a") == spellings(plain)
   }
 }

@@ -32,9 +32,10 @@ expect_line 'capital    3000  0.01    30'
 expect_line 'Score: 67 / 100'
 
 # Reading takes time in proportion to the text, whichever characters are piled on one letter. These
-# are a dot below, a dot above, a comma below, a stroke, a soft hyphen, an apostrophe and ŀ.
+# are a dot below, a dot above, a comma below, a stroke, a soft hyphen, an apostrophe, ŀ, «
+# and a no-break space.
 pile() { awk -v c="$(printf "$1")" 'BEGIN { for (n = 0; n < 200000; n++) printf "%s", c }'; }
-piled='\314\243 \314\207 \314\246 \314\270 \302\255 \047 \305\200'
+piled='\314\243 \314\207 \314\246 \314\270 \302\255 \047 \305\200 \302\253 \302\240'
 echo "a" > answers
 for first in $piled; do
   for second in $piled; do
