@@ -656,3 +656,32 @@ test "the marked copy keeps the learner's quotation marks" with scenarios {
     }
   })
 }
+
+test "a move in a copy without accents is one move" with scenarios {
+  expected = """
+    Marked against the answer on line 1.
+
+    Il [a]¹ lui [demande]² [a]³ boire.
+
+    1  order   "a" belongs after "lui"
+    2  accent  "demande" should be "demandé"
+    3  accent  "a" should be "à"
+
+    Mistake   Count  Each  Lost
+    spelling      0     1     0
+    accent        2   0.5     1
+    omitted       0     1     0
+    extra         0     1     0
+    order         1   0.5   0.5
+    total         3         1.5
+
+    Score: 18.5 / 20
+    """
+  with_example(() => {
+    expect run_with_answers("Il lui a demandé à boire.\n", "Il a lui demande a boire.\n")
+      == CommandResult { stdout: "{expected}\n" }
+    options = each("", "--key", "--capital 1")
+    expect score_for("Hier, a il parle a sa mere.", "Hier, il a parlé à sa mère.", options)
+      == "Score: 18 / 20"
+  })
+}
