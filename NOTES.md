@@ -19,6 +19,7 @@
 9. How the key or my text was encoded never changes the report.
 10. Without `--capital`, capitals have no say in my report, and its tally has no row for them.
 11. A word pays for its capitals once at most, and never when it's also charged for spelling.
+12. If my only faults are one moved word and missing accents, I'm never shown more mistakes than those.
 
 ## Other rules
 
@@ -32,6 +33,9 @@
 - Each word of a moved phrase pays an order penalty. Where either of two phrases could be said to
   have moved, the shorter one has.
 - Where the answer repeats a word, a written word stands for another copy of it if that saves a move.
+  It stands for one with other accents, as "a" does for "à", if that makes fewer mistakes.
+- Words that one move would put right, but for their accents, aren't misspelled, even where they look
+  like the words whose places they have.
 - A misspelled word counts as moved if fewer than half of its letters are wrong, or if half are and
   it's within 10 words of its place. Otherwise it's one extra word and one omitted word.
 - A word that's split in two, or two that are run together, is a misspelling plus an extra or an

@@ -1,6 +1,7 @@
 // Decides which word of the answer each written word stands for.
 part second_reading, proofs/alignment
 
+import ./copies { choose_copies }
 import ./likeness { Likeness, likeness_of }
 import ./line_up { Pair, gain_of, is_line_up, line_up, runs_forward, total_of }
 import ./pairing { Pairing }

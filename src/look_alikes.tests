@@ -120,6 +120,26 @@ test "every move in every short copy without accents is shown as no more" {
   }
 }
 
+test "a word that's moved far isn't lost among look-alikes without accents" {
+  far = "1 2 3 4 5 6 7 8 9 10 11"
+  (written, answer, accents) = each(
+    ("{far} cote côte {"cote ".repeat(11)} rate", "râté {far} côte {"côté ".repeat(12)}", 14),
+    (
+      "râte {"rate ".repeat(12)} cotes cotes {"râte ".repeat(12)} cote râte râte cote",
+      "cote râté {"râte ".repeat(12)} côtés côtés {"râté ".repeat(12)} cote râté râté",
+      29,
+    ),
+  )
+  marking = marking_of([written], [answer])
+  expect marking.count(:order) == 1 and marking.count(:accent) == accents
+  expect mistake_count(marking) == accents + 1
+}
+
+test "one move is preferred to two that make as many mistakes" {
+  marking = marking_of(["a cote côte"], ["côte côté a"])
+  expect marking.count(:order) == 1 and marking.count(:accent) == 2
+}
+
 test "a move among missing accents costs no more for the mistakes in other sentences" {
   answer = "il lui a demandé à boire là où la mère a été".words().map(it => "{it}")
   bare = "il lui a demande a boire la ou la mere a ete".words().map(it => "{it}")

@@ -20,6 +20,18 @@ pub fn Pairing.new(written_size: Size, expected_size: Size) -> Pairing {
   }
 }
 
+// `partners` has an entry for each written word.
+pub fn Pairing.of(partners: [Size?], expected_size: Size) -> Pairing {
+  claim result.expected_for.size == partners.size and result.written_for.size == expected_size
+
+  var pairing = Pairing.new(partners.size, expected_size)
+  for written, partner in partners {
+    if partner is some(expected) { pairing.join_if_loose(Pair { written, expected }) }
+  }
+
+  pairing
+}
+
 pub fn Pairing.has(self, pair: Pair) -> Bool { @expected_for[pair.written] == pair.expected }
 
 pub fn Pairing.are_loose(self, pair: Pair) -> Bool {

@@ -18,14 +18,37 @@ fn Texts.reconsider(self, first: Pairing, places: [Size]) -> Pairing {
   if first.in_order().count(pair => @is_right(pair)) >= @written.size - 1 { return first }
 
   second = @read_moves_first(first, places)
-  var pairing = Pairing.new(@written.size, @expected.size)
-  for written, partner in @better_parts(first, second) {
-    if partner is some(expected) { pairing.join_if_loose(Pair { written, expected }) }
-  }
+  var pairing = Pairing.of(@better_parts(first, second), @expected.size)
+  @pair_moves(edit pairing, places)
+  if not @has_slips(pairing) { return pairing }
 
+  // Both readings favor right words, so they take an "à" without its accent for an "a" if they can.
+  pairing = @or_word_for_word(choose_copies(@written, @expected, pairing))
   @pair_moves(edit pairing, places)
   pairing
 }
+
+// If the learner has all the answer's words but for accents, a search from word for word finds the
+// best reading with one move, however far astray the others went. One move also beats two that make
+// as many mistakes.
+fn Texts.or_word_for_word(self, take pairing: Pairing) -> Pairing {
+  proved require pairing.expected_for.size == @written.size
+    and pairing.written_for.size == @expected.size
+
+  claim result.expected_for.size == @written.size and result.written_for.size == @expected.size
+
+  size = @written.size
+  if (size, letter_count(@written)) != (@expected.size, letter_count(@expected)) { return pairing }
+
+  in_place = Pairing.of(List<Size?>.filled_by(size, at => at), size)
+  plain = choose_copies(@written, @expected, in_place)
+  (tally, other) = (@tally(plain.expected_for), @tally(pairing.expected_for))
+  is_better = other.spelled < size
+    or (tally.mistakes, max(tally.moves, 1)) < (other.mistakes, max(other.moves, 1))
+  if tally.spelled == size and is_better { plain } else { pairing }
+}
+
+fn letter_count(words: [Word]) -> Int { words.sum(word => Int(word.letters.size)) }
 
 // Keeps as many right words in place as it can, and pairs all the other right words as moves.
 fn Texts.read_moves_first(self, first: Pairing, places: [Size]) -> Pairing {
@@ -79,6 +102,7 @@ data Tally {
   mistakes: Int,
   moves: Int,
   right: Int,       // The words that are the same as their partners.
+  spelled: Int,     // The words that have their partners' letters.
   recognized: Int,  // The words that at least look like their partners.
 }
 
@@ -92,13 +116,14 @@ fn Tally.is_better_than(self, other: Tally) -> Bool {
 
 // This runs for each tangle, so it counts the words in order without lining them up.
 fn Texts.tally(self, partners: [Size?]) -> Tally {
-  var paired = 0, right = 0, recognized = 0
+  var paired = 0, right = 0, spelled = 0, recognized = 0
   var run_ends = List<Size>()  // For each length, the earliest that a run in order can end.
   for written, partner in partners {
     expected = partner else continue
     paired += 1
     likeness = @likeness(Pair { written, expected })
     if likeness == :same { right += 1 }
+    if likeness.has_same_letters() { spelled += 1 }
     if likeness != :unlike { recognized += 1 }
     length = run_ends.partition_point(end => end < expected)
     if length == run_ends.size { run_ends.push(expected) } else { run_ends[length] = expected }
@@ -106,7 +131,15 @@ fn Texts.tally(self, partners: [Size?]) -> Tally {
 
   (extra, omitted) = (@written.size - paired, @expected.size - paired)
   (slips, moves) = (paired - right, paired - run_ends.size)
-  Tally { mistakes: extra + omitted + slips + moves, moves, right, recognized }
+  Tally { mistakes: extra + omitted + slips + moves, moves, right, spelled, recognized }
+}
+
+fn Texts.has_slips(self, pairing: Pairing) -> Bool {
+  for written, partner in pairing.expected_for {
+    if partner is some(expected) and not @is_right(Pair { written, expected }) { return true }
+  }
+
+  false
 }
 
 fn Texts.is_right(self, pair: Pair) -> Bool {

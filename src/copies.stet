@@ -1,0 +1,246 @@
+// Chooses again which copy of a repeated word each written word stands for.
+//
+// A line-up weighs only the words that stay in place, so it can't see what the moved word will pay.
+// This search can. It writes the two texts in rows of the same length, with a blank opposite each
+// word that's omitted or extra, and cuts them into stretches. Each stretch keeps its partners, or
+// is read as one word or blank that has moved from one end to the other. So it finds the cheapest
+// reading of any text that has only one word out of place.
+import ./line_up { Pair }
+import ./pairing { Pairing }
+import ./words { Word }
+
+// Each field outranks all those below it.
+data Cost {
+  misspellings: Int = 0,
+  mistakes: Int = 0,
+  changes: Int = 0,  // The new pairs, so that a tie changes nothing.
+}
+
+Cost is Ordered
+
+fn Cost.plus(self, other: Cost) -> Cost {
+  Cost {
+    misspellings: @misspellings + other.misspellings,
+    mistakes: @mistakes + other.mistakes,
+    changes: @changes + other.changes,
+  }
+}
+
+const move_cost = Cost { mistakes: 1 }
+
+// How many words a short move may go past.
+const short_move = 10
+
+// The best that the search can make of the pairing.
+pub fn choose_copies(written: [Word], expected: [Word], first: Pairing) -> Pairing {
+  claim result.expected_for.size == first.expected_for.size
+    and result.written_for.size == first.written_for.size
+
+  // Stretches can't overlap, so a move hides all that it goes past until it's left out of the rows.
+  var pairing = copy first, in_order = first.in_order(), searched: Size? = none
+  for reach in [expected.size, short_move, 0] {
+    rows = Rows.new(written, expected, pairing, in_order, reach)
+    if replace(edit searched, rows.top.size) == rows.top.size { continue }
+
+    partners = rows.best_partners(pairing.expected_for)
+    if partners == pairing.expected_for { continue }
+    pairing = Pairing.of(partners, first.written_for.size)
+    in_order = pairing.in_order()
+  }
+
+  pairing
+}
+
+// Two partners, or a loose word and its blank.
+data Link { written: Size?, expected: Size?, is_moved: Bool = false }
+
+// The same links twice: on top in the learner's order, and at the bottom in the answer's.
+type Rows { written: [Word], expected: [Word], top: List<Link>, bottom: List<Link> }
+
+// Leaves out the words that have moved past more than `reach` others.
+fn Rows.new(
+  written: [Word],
+  expected: [Word],
+  pairing: Pairing,
+  in_order: [Pair],
+  reach: Size,
+) -> Rows {
+  var top = List<Link>(), bottom = List<Link>(), next = Pair { written: 0, expected: 0 }
+  for pair in in_order + [Pair { written: written.size, expected: expected.size }] {
+    // Both rows have the extra words of a gap ahead of its omitted words.
+    for at in next.written..pair.written {
+      if pairing.expected_for[at] is some(partner) {
+        if moved_link(Pair { written: at, expected: partner }, in_order, reach) is some(link) {
+          top.push(link)
+        }
+      } else {
+        top.push(Link { written: at, expected: none })
+        bottom.push(Link { written: at, expected: none })
+      }
+    }
+
+    for at in next.expected..pair.expected {
+      if pairing.written_for[at] is some(partner) {
+        if moved_link(Pair { written: partner, expected: at }, in_order, reach) is some(link) {
+          bottom.push(link)
+        }
+      } else {
+        top.push(Link { written: none, expected: at })
+        bottom.push(Link { written: none, expected: at })
+      }
+    }
+
+    if pair.written == written.size { break }
+    top.push(Link { written: pair.written, expected: pair.expected })
+    bottom.push(Link { written: pair.written, expected: pair.expected })
+    next = Pair { written: pair.written + 1, expected: pair.expected + 1 }
+  }
+
+  Rows { written, expected, top, bottom }
+}
+
+fn moved_link(pair: Pair, in_order: [Pair], reach: Size) -> Link? {
+  passed = in_order.partition_point(other => other.written < pair.written)
+    - in_order.partition_point(other => other.expected < pair.expected)
+  if passed.abs() > reach { return none }
+  Link { written: pair.written, expected: pair.expected, is_moved: true }
+}
+
+// What it costs for the word on top to stand for the one at the bottom, if it may. That has to have
+// its own letters or its partner's. Every reading has as many blanks, so they cost nothing.
+fn Rows.cost(self, top: Link, bottom: Link) -> Cost? {
+  if top.written is none and bottom.expected is none { return none }
+  (some(written), some(expected)) = (top.written, bottom.expected) else return Cost {}
+
+  changes = Int(top != bottom)
+  (word, right) = (@written[written], @expected[expected])
+  if word.letters == right.letters {
+    return Cost { mistakes: Int(word.spelling != right.spelling), changes }
+  }
+
+  if @expected[try top.expected].letters != right.letters { return none }
+  Cost { misspellings: 1, mistakes: 1, changes }
+}
+
+// Reads the columns from one of these to the other. What's on top of `from` stands for what's at
+// the bottom of `to`, and the rest close up. If the two are the same, that's one word in its place.
+data Shift { from: Size, to: Size }
+
+fn Shift.bottom_for(self, top: Size) -> Size {
+  if top == @from { @to } else if @from < @to { top - 1 } else { top + 1 }
+}
+
+// The last stretch of a reading, and what that whole reading costs. With no shift, the stretch
+// keeps its partners.
+data Stretch { start: Size, shift: Shift?, total: Cost }
+
+fn offer(edit best: Stretch?, stretch: Stretch) {
+  if best is some(leader) and leader.total <= stretch.total { return }
+  best = stretch
+}
+
+fn Rows.best_partners(self, current: [Size?]) -> List<Size?> {
+  // For each number of columns, the best reading of that many.
+  var best = List<Stretch?>.filled(@top.size + 1, none)
+  best[0] = Stretch { start: 0, shift: none, total: Cost {} }
+  var kept_until: Size = 0, loose_until: Size = 0
+  for start in 0..@top.size {
+    so_far = best[start]?.total else continue
+    if start == kept_until {
+      (end, cost) = @kept_stretch(start)
+      offer(edit best[end], Stretch { start, shift: none, total: so_far.plus(cost) })
+      kept_until = end
+    }
+
+    if @cost(@top[start], @bottom[start]) is some(cost) {
+      shift = Shift { from: start, to: start }
+      offer(edit best[start + 1], Stretch { start, shift, total: so_far.plus(cost) })
+    }
+
+    // A move that stays inside a run of omitted words, or of extra words, changes nothing.
+    if loose_until <= start { loose_until = @end_of_loose_run(start) }
+    for is_forward in [true, false] {
+      @offer_moves(edit best, start, loose_until, so_far, is_forward)
+    }
+  }
+
+  var partners = copy current, end: Size = @top.size
+  while end > 0 {
+    stretch = best[end] else panic("each stretch starts where a reading ends")
+    if stretch.shift is some(shift) {
+      for at in stretch.start..end {
+        written = @top[at].written else continue
+        partners[written] = @bottom[shift.bottom_for(at)].expected
+      }
+    }
+
+    end = stretch.start
+  }
+
+  partners
+}
+
+// The end of the shortest stretch from `start` that no link leaves, and what it costs as it is.
+fn Rows.kept_stretch(self, start: Size) -> (Size, Cost) {
+  var total = Cost {}, unmatched = Set<Link>(), end = start
+  while end == start or not unmatched.is_empty() {
+    link = @top[end]
+    total = total.plus(@cost(link, link) else panic("a word may keep its partner"))
+    if link.is_moved { total = total.plus(move_cost) }
+    if link != @bottom[end] {
+      for seen in [link, @bottom[end]] {
+        if not unmatched.swap_remove(seen) { unmatched.add(seen) }
+      }
+    }
+
+    end += 1
+  }
+
+  (end, total)
+}
+
+// Any other column is a run by itself.
+fn Rows.end_of_loose_run(self, start: Size) -> Size {
+  var end = start + 1
+  if @blanks_at(start) is (false, false) | (true, true) { return end }
+  while end < @top.size and @blanks_at(end) == @blanks_at(start) { end += 1 }
+  end
+}
+
+fn Rows.blanks_at(self, at: Size) -> (Bool, Bool) {
+  (@top[at].written is none, @bottom[at].expected is none)
+}
+
+// Tries as one move each stretch from `start` to a column that's `nearest` or later. The learner's
+// word has to go forward to undo it, or else back.
+fn Rows.offer_moves(
+  self,
+  edit best: [Stretch?],
+  start: Size,
+  nearest: Size,
+  so_far: Cost,
+  is_forward: Bool,
+) {
+  var passed = so_far, has_passed_a_word = false
+  for last in nearest..@top.size {
+    shift = if is_forward {
+      Shift { from: start, to: last }
+    } else {
+      Shift { from: last, to: start }
+    }
+
+    at = if is_forward { last } else { last - 1 }
+    (top, bottom) = (@top[at], @bottom[shift.bottom_for(at)])
+    passed = passed.plus(@cost(top, bottom) else return)
+    if are_words(top, bottom) { has_passed_a_word = true }
+
+    (from, to) = (@top[shift.from], @bottom[shift.to])
+    var total = passed.plus(@cost(from, to) else continue)
+    if has_passed_a_word and are_words(from, to) { total = total.plus(move_cost) }
+    offer(edit best[last + 1], Stretch { start, shift, total })
+  }
+}
+
+fn are_words(top: Link, bottom: Link) -> Bool {
+  top.written is not none and bottom.expected is not none
+}
