@@ -685,3 +685,17 @@ test "a move in a copy without accents is one move" with scenarios {
       == "Score: 18 / 20"
   })
 }
+
+test "a key with a slip that would mark a right copy wrong is refused" with scenarios {
+  (key, line) = each(
+    ("Sur l'\{île | ile}, il achète\nun paquet \{de |d'}ouate.\n", 2),
+    (`so{ |}dass`, 1),
+    ("Ce matin,\n\nje suis \{Marie-Ève=parti|partie} et je suis \{Marie-Ève=rentré|rentrée}.\n", 3),
+    (`{moi=parti|moi=partie} {moi=rentré|moi=rentrée}`, 1),
+  )
+  with_example(() => {
+    run = run_with_key(key, "Sur l'ile, il achète un paquet de ouate.\n")
+    expect run.exit_code == 2 and run.stdout == ""
+    expect run.stderr.starts_with("dictation: line {line} of the key has a choice with ")
+  })
+}
