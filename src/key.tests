@@ -127,3 +127,60 @@ test "a text looks like a key if it has the three signs in order" {
   expect looks_like_key(each(`{|}`, `} | {a|b} {`, "\{a}\nb|c\n}"))
   expect not looks_like_key(each("", `{a}`, `a|b}`, `{a|b`, `|{}`, `{}|`, `}|{`))
 }
+
+// What may stand against a brace, as it's typed before one and after one.
+table Neighbor | before: Str | after: Str  | is_letter: Bool {
+  nothing      | ""          | ""          | false
+  space        | "a "        | " a"        | false
+  line_break   | "a\n"       | "\na"       | false
+  hyphen       | "a-"        | "-a"        | false
+  apostrophe   | "l'"        | "'s"        | false
+  as_letter    | "lʼ"        | "ŉ"         | false
+  middle_dot   | "coŀ"       | "·l"        | false
+  choice       | `{o|u}`     | `{o|u}`     | false
+  letter       | "a"         | "a"         | true
+  digit        | "1"         | "1"         | true
+  accented     | "é"         | "é"         | true
+  two_accents  | "ẹ\u{301}"  | "ẹ\u{301}"  | true
+  cyrillic     | "й"         | "й"         | true
+  shielded     | "a\u{ad}"   | "\u{200b}a" | true
+}
+
+// The ways to type a form, and whether each begins and ends with white space.
+table Form  | text: Str         | opens: Bool | closes: Bool {
+  empty     | ""                | false       | false
+  invisible | "\u{200b}e\u{ad}" | false       | false
+  phrase    | "e e"             | false       | false
+  blank     | " "               | true        | true
+  leading   | "\u{feff}\u{a0}e" | true        | false
+  trailing  | "e\r\n\u{200b}"   | false       | true
+}
+
+test "a key is refused just where a form's white space would be lost against a letter" {
+  (name, other_choice) = each(("", ""), (" x =", ` {x=a|b}`))
+  form = each(Form.all)
+  forms = each("{form.text}|i", "i|{form.text}")
+  for left in Neighbor.all {
+    for right in Neighbor.all {
+      key = "un\n{left.before}\{{name}{forms}}{right.after}{other_choice}"
+      is_slip = (left.is_letter and form.opens) or (right.is_letter and form.closes)
+      for typed in [unicode.nfc(key), unicode.nfd(key)] {
+        expect (fault_in(typed) is not none) == is_slip
+      }
+    }
+  }
+}
+
+test "no = between braces ever ends up in a reading" (inside: List<Inner>) {
+  choice = "\{{inside.map(piece => piece.text).join("")}|b}"
+  key = "un {choice} {choice}"
+  if fault_in(key) is none { expect readings(key).all(reading => not reading.has('=')) }
+}
+
+table Inner | text: Str {
+  letter    | "é"
+  equals    | "="
+  bar       | "|"
+  space     | " "
+  hyphen    | "-"
+}
