@@ -3,6 +3,8 @@
 ## Open questions
 - With `--capital`, is "wenn sie Sie sehen" for "wenn Sie sie sehen" two mistakes of capitals, or one
   move? Rules 2 and 8 let a move cost one order penalty at most, so for now it's whichever costs less.
+- Should `{de |d'}{ouate|eau}` be refused? It loses its space as `{de |d'}ouate` does, but what stands
+  directly after the `}` is a brace and not a letter, so for now it's accepted.
 
 ## Rules that must always hold
 1. I never lose points for how my keyboard encoded a letter.
@@ -16,7 +18,7 @@
    answers.
 8. If I write any reading I get full marks, and if I move one of its words I lose one order penalty
    at most.
-9. How the key or my text was encoded never changes the report.
+9. How the key or my text was encoded never changes the report, or whether the key is refused.
 10. Without `--capital`, capitals have no say in my report, and its tally has no row for them.
 11. A word pays for its capitals once at most, and never when it's also charged for spelling.
 12. If my only faults are one moved word and missing accents, I'm never shown more mistakes than those.
@@ -98,7 +100,10 @@ These apply only with `--capital`.
 - The number of readings counts every combination, even two that read alike. Choices with the same
   name count once.
 - Two names are the same if they're the same word, so their accents count. Text with an apostrophe, a
-  hyphen or a space inside it isn't a name, and the `=` after it is punctuation.
+  hyphen or a space inside it isn't a name, so the `=` after it is refused. Outside a choice, `=` is
+  punctuation.
+- A letter is directly against a brace even if its accents or invisible characters come between. A line
+  break in a form is white space, but the white space around a name isn't part of a form.
 - Only the ASCII `{`, `|`, `}` and `=` are signs. Their full-width forms are punctuation, and so is ≠,
   even when it's stored as `=` and a combining slash.
 - The white space that's dropped around a form or a name is of any kind, such as a no-break space.

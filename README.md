@@ -116,6 +116,12 @@ earlier form.
 - A key is refused, with the line at fault, if it has a choice that isn't closed or has one form, a
   `|` or `}` outside a choice, a name that's used once, or choices of one name with different numbers
   of forms. It's also refused if a reading has no words, or if there are more than 65536 readings.
+- Two slips that would mark right copies wrong are refused too, and the message says what to write:
+  - A form that begins with white space when a letter or digit is directly before the `{`, or ends with
+    it when one is directly after the `}`. For `{de |d'}ouate`, write `{de ouate|d'ouate}`. `l'{île | ile}`
+    and `rentré{|e}` are fine. Another choice isn't a letter, so `{de |d'}{ouate|eau}` isn't caught.
+  - Any `=` in a choice but the one that ends its name, as in `{Marie-Ève=parti|partie}` or
+    `{moi=parti|moi=partie}`.
 - Without `--key`, answers that have a `{`, a `|` and a `}` in that order are marked as usual, and a
   line on standard error suggests the option.
 

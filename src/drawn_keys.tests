@@ -53,7 +53,10 @@ pub fn DrawnKey.text(self) -> Text {
   var text = ""
   for at, (part, gap) in @parts {
     name = @name_at(at).map(name => "{name}=") else ""
-    forms = part.forms().join(" | ")
+
+    // Spaces around the forms would be refused if the choice touched a letter.
+    is_joined = gap == :joined or @parts.get(at - 1)?.1 == :joined
+    forms = part.forms().join(if is_joined { "|" } else { " | " })
     text.add(if part is :plain(_) { forms } else { "\{{name}{forms}}" })
     text.add(gap.typed)
   }

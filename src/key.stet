@@ -34,6 +34,8 @@ pub fn Key.reading(self, number: Int) -> Text {
 pub type Fault =
   | unclosed(line: Int)
   | one_form(line: Int)
+  | lost_space(line: Int)
+  | stray_equals(line: Int)
   | stray(line: Int, sign: Char)
   | lone_name(line: Int, name: Text)
   | uneven(line: Int, name: Text, forms: Int, first_forms: Int)
@@ -44,6 +46,11 @@ pub fn Fault.message(self) -> Text {
   match self {
     :unclosed(line) => "line {line} of the key has a choice that isn't closed"
     :one_form(line) => "line {line} of the key has a choice with only one form"
+    :lost_space(line) => "line {line} of the key has a choice with a space that would be dropped, "
+      + `joining two words. Write whole words in it, as in {de ouate|d'ouate}, or remove the space`
+    :stray_equals(line) =>
+      "line {line} of the key has a choice with an = that doesn't end its name. "
+        + `Write just one, after a name of only letters and digits, as in {moi=parti|partie}`
     :stray(line, sign) => "line {line} of the key has a {sign} outside a choice"
     :lone_name(line, name) => "line {line} of the key has the only choice named \"{name}\""
     :uneven(line, name, forms, first_forms) => "line {line} of the key has a choice with {forms} "
@@ -64,6 +71,11 @@ pub fn read_key(text: Str) -> Key { key_in(unicode.nfd(text)) }
 fn key_in(decomposed: Str) -> Key {
   // It's composed again because ≠ comes apart into a slash and an =, which could end a name.
   (typed, ending) = split_at_choices(with_plain_line_ends(unicode.nfc(decomposed)))
+  for at, choice in typed {
+    after = if typed.get(at + 1) is some(next) { next.before[..] } else { ending[..] }
+    if choice.loses_a_space(after) { fail Fault.lost_space(choice.line) }
+  }
+
   leaders = leaders_of(typed)
 
   var choices = List<Choice>(), reading_count: ReadingCount = 1
@@ -75,7 +87,8 @@ fn key_in(decomposed: Str) -> Key {
     }
 
     combinations = if leader == at { reading_count } else { choices[leader].combinations }
-    choices.push(Choice { before: choice.before, forms: choice.forms, combinations })
+    forms = choice.forms.map(form => "{trimmed(form)}")
+    choices.push(Choice { before: choice.before, forms, combinations })
   }
 
   key = Key { choices, ending, reading_count }
@@ -91,7 +104,8 @@ fn has_words(text: Str) -> Bool {
   text.words().any(piece => not read_passage(piece).words.is_empty())
 }
 
-// A choice as it stands in the key. `line` is where it opens.
+// A choice as it stands in the key, with the white space around its forms. `line` is where it
+// opens.
 type TypedChoice { before: Text, line: Int, name: Word?, forms: List<Text> }
 
 // Returns the choices, and the text after the last one. Each line break becomes a space.
@@ -120,9 +134,27 @@ fn split_at_choices(text: Str) -> (List<TypedChoice>, Text) {
 // `inside` is all that's between the braces.
 fn TypedChoice.new(take before: Text, line: Int, inside: Str) -> TypedChoice {
   (name, rest) = split_off_name(inside)
-  forms = rest.split('|').map(form => "{trimmed(form)}")
+  forms = rest.split('|').map(form => "{form}")
   if forms.size < 2 { fail Fault.one_form(line) }
+  if rest.has('=') { fail Fault.stray_equals(line) }
   TypedChoice { before, line, name, forms }
+}
+
+// A form has white space on a side where a letter or digit touches the brace. The text on that side
+// is read as words are, so that its encoding has no say. `after` runs up to the next choice.
+fn TypedChoice.loses_a_space(self, after: Str) -> Bool {
+  visible = @forms.map(form => form.char_list().filter(c => not is_invisible(c)))
+  (visible.any(form => form.first()?.is_space() == true) and ends_with_word(@before))
+    or (visible.any(form => form.last()?.is_space() == true) and starts_with_word(after))
+}
+
+fn starts_with_word(text: Str) -> Bool {
+  read_passage(text).words.first() is some(word) and word.before.is_empty()
+}
+
+fn ends_with_word(text: Str) -> Bool {
+  passage = read_passage(text)
+  not passage.words.is_empty() and passage.ending.is_empty()
 }
 
 // A name is read as a word is, so that neither its capitals nor its encoding count.

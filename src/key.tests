@@ -21,7 +21,7 @@ test "a form may be several words, part of a word or nothing" {
 
 test "any white space at either end of a form is dropped" {
   space = each(" ", "\t", "\r\n", "\u{a0}", "\u{202f}", "\u{feff} \u{200b}")
-  expect readings("l'\{{space}île{space}|{space}ile{space}}s") == ["l'îles", "l'iles"]
+  expect readings("l'\{{space}île{space}|{space}ile{space}}-ci") == ["l'île-ci", "l'ile-ci"]
 }
 
 test "choices with the same name agree, and count once" {
@@ -44,12 +44,14 @@ test "a name's capitals, its encoding and the white space around it don't count"
   expect readings("\{{one}=a|b}\{{other}= c|d}") == ["ac", "bd"]
 }
 
-test "any other = is punctuation" {
-  start = each("=", "a b=", "a-b=", "l'a=", "'a=", "a.=", "a_b=", "1+1=", "a≠")
-  expect readings("\{{start}c|d}") == ["{start}c", "d"]
-  expect readings("\{a=\u{338}c|d}") == ["a≠c", "d"]
-  expect readings(`{a|b=c}`) == ["a", "b=c"]
-  expect readings(`{x=a=b|c}{x=|=}`) == ["a=b", "c="]
+test "any other = in a choice is refused" {
+  start = each("=", "a b=", "a-b=", "l'a=", "'a=", "a.=", "a_b=", "1+1=", "a|b=", "x=a=", "x=|=")
+  expect fault_in("\{{start}c|d} \{{start}c|d}") == :stray_equals(1)
+}
+
+test "≠ and a full-width = are punctuation" {
+  expect readings("\{a{each("≠", "=\u{338}")}c|d}") == ["a≠c", "d"]
+  expect readings("\{a\u{ff1d}c|d}") == ["a\u{ff1d}c", "d"]
 }
 
 test "full-width braces and bars are punctuation" {
@@ -64,6 +66,9 @@ test "a fault is on the line where its choice opens or its sign stands" {
     ("\{a\n}", Fault.one_form(3)),
     (`{}`, Fault.one_form(3)),
     (`{x=a} {x=b}`, Fault.one_form(3)),
+    ("\{a|\nb }c", Fault.lost_space(3)),
+    ("a\{b|\nc}", Fault.lost_space(3)),
+    ("\{a|\nb=c}", Fault.stray_equals(3)),
     ("\{a|\nb} |", Fault.stray(4, '|')),
     ("\{a|\nb}}", Fault.stray(4, '}')),
     ("\{x=a|b}\n\{Y=\nc|d} \{x=e|f}", Fault.lone_name(4, "Y")),
@@ -163,9 +168,10 @@ test "a key is refused just where a form's white space would be lost against a l
   for left in Neighbor.all {
     for right in Neighbor.all {
       key = "un\n{left.before}\{{name}{forms}}{right.after}{other_choice}"
+      line = 2 + left.before.count("\n")
       is_slip = (left.is_letter and form.opens) or (right.is_letter and form.closes)
       for typed in [unicode.nfc(key), unicode.nfd(key)] {
-        expect (fault_in(typed) is not none) == is_slip
+        expect fault_in(typed) == if is_slip { :lost_space(line) } else { none }
       }
     }
   }

@@ -309,6 +309,16 @@ test "a faulty key is refused, whatever the learner wrote" with scenarios {
       "line 2 of the key has a choice that isn't closed",
     ),
     ("un\n\n\{deux}", "line 3 of the key has a choice with only one form"),
+    (
+      `un paquet {de |d'}ouate`,
+      "line 1 of the key has a choice with a space that would be dropped, joining two words. "
+        + `Write whole words in it, as in {de ouate|d'ouate}, or remove the space`,
+    ),
+    (
+      `{Marie-Ève=parti|partie}`,
+      "line 1 of the key has a choice with an = that doesn't end its name. "
+        + `Write just one, after a name of only letters and digits, as in {moi=parti|partie}`,
+    ),
     ("un|deux", "line 1 of the key has a | outside a choice"),
     ("un\ndeux}", "line 2 of the key has a } outside a choice"),
     (`{Héros=un|une}`, `line 1 of the key has the only choice named "Héros"`),
@@ -346,10 +356,14 @@ test "the report is the same for a composed and a decomposed key" (
   pieces: [List<Keystroke>; 3],
 ) with scenarios {
   (written, typed) = (on_first_keyboard(text), pieces.map(on_first_keyboard))
-  key = "été {typed[0]}\{é={typed[1]}|}\{É=|{typed[2]}}"
+
+  // With no hyphen, the key is refused if a letter comes before the brace and a space after it.
+  hyphen = each("-", "")
+  key = "été {typed[0]}{hyphen}\{é={typed[1]}|}\{É=|{typed[2]}}"
   with_example(() => {
     one = run_with_key(unicode.nfc(key), unicode.nfd(written))
-    expect one.exit_code == 0 and run_with_key(unicode.nfd(key), unicode.nfc(written)) == one
+    expect run_with_key(unicode.nfd(key), unicode.nfc(written)) == one
+    if hyphen == "-" { expect one.exit_code == 0 }
   })
 }
 
