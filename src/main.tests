@@ -713,3 +713,81 @@ test "a key with a slip that would mark a right copy wrong is refused" with scen
     expect run.stderr.starts_with("dictation: line {line} of the key has a choice with ")
   })
 }
+
+test "a repeated word that's moved, omitted or extra brings no false capital" with scenarios {
+  (text, answers, score) = each(
+    ("Rose, Rose porte une robe.", "Rose porte une robe rose.", "19.5"),
+    ("Kennen Sie sie gut?", "Sie kennen Sie gut.", "19.5"),
+    ("Ich weiß, dass sie kennen.", "Ich weiß, dass Sie sie kennen.", "19"),
+    ("Il pleut, Il il part.", "Il pleut, il part.", "19"),
+  )
+  with_example(() => {
+    expect score_for(text, answers, each("--capital 1", "--capital 1 --key"))
+      == "Score: {score} / 20"
+  })
+}
+
+test "the copy that has moved is the one whose capital is free" with scenarios {
+  expected = """
+    Marked against the answer on line 1.
+
+    [Rose]¹, Rose porte une robe.
+
+    1  order  "Rose" belongs after "robe"
+
+    Mistake   Count  Each  Lost
+    spelling      0     1     0
+    accent        0   0.5     0
+    capital       0     1     0
+    omitted       0     1     0
+    extra         0     1     0
+    order         1   0.5   0.5
+    total         1         0.5
+
+    Score: 19.5 / 20
+    """
+  with_example(() => {
+    expect run_with_answers(
+      "Rose porte une robe rose.\n",
+      "Rose, Rose porte une robe.\n",
+      "--capital 1",
+    ) == CommandResult { stdout: "{expected}\n" }
+  })
+}
+
+test "the copy that's omitted is the one whose capitals aren't there" with scenarios {
+  expected = """
+    Marked against the answer on line 1.
+
+    Ich weiß, dass […]¹ sie kennen.
+
+    1  omitted  "Sie" is missing
+
+    Mistake   Count  Each  Lost
+    spelling      0     1     0
+    accent        0   0.5     0
+    capital       0     1     0
+    omitted       1     1     1
+    extra         0     1     0
+    order         0   0.5     0
+    total         1           1
+
+    Score: 19 / 20
+    """
+  with_example(() => {
+    expect run_with_answers(
+      "Ich weiß, dass Sie sie kennen.\n",
+      "Ich weiß, dass sie kennen.\n",
+      "--capital 1",
+    ) == CommandResult { stdout: "{expected}\n" }
+  })
+}
+
+test "one move or two capitals, whichever costs less, beside an omission too" with scenarios {
+  text = "Wenn sie Sie sehen, winken wir. Ich weiß, dass sie kennen."
+  answers = "Wenn Sie sie sehen, winken wir. Ich weiß, dass Sie sie kennen."
+  with_example(() => {
+    expect score_for(text, answers, "--capital 1") == "Score: 18.5 / 20"
+    expect score_for(text, answers, "--capital 0.1") == "Score: 18.8 / 20"
+  })
+}
