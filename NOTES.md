@@ -1,8 +1,9 @@
 # Notes
 
 ## Open questions
-- With `--capital`, is "wenn sie Sie sehen" for "wenn Sie sie sehen" two mistakes of capitals, or one
-  move? Rules 2 and 8 let a move cost one order penalty at most, so for now it's whichever costs less.
+- With `--capital`, is "Nous Nous levons" for "Nous nous levons" one wrong capital, or a "nous" that
+  has moved to the start and rightly grown? Rule 13 would allow the move, which costs less. For now, a
+  copy that's right word for word but for one capital pays for that capital.
 - Should `{de |d'}{ouate|eau}` be refused? It loses its space as `{de |d'}ouate` does, but what stands
   directly after the `}` is a brace and not a letter, so for now it's accepted.
 
@@ -22,6 +23,8 @@
 10. Without `--capital`, capitals have no say in my report, and its tally has no row for them.
 11. A word pays for its capitals once at most, and never when it's also charged for spelling.
 12. If my only faults are one moved word and missing accents, I'm never shown more mistakes than those.
+13. If my only fault is one moved, omitted or extra word, I pay for that alone, also where a first letter
+    rightly changes size.
 
 ## Other rules
 
@@ -83,10 +86,11 @@
 
 ### Capitals
 These apply only with `--capital`.
-- Words are lined up as they are without the option. So if one word of "Sie sie" is left out, capitals
-  don't decide which.
-- They do decide which copy of a repeated word has moved, if that costs less, or as much with fewer
-  mistakes, and leaves the same words misspelled, wrongly accented, omitted and extra.
+- Capitals decide which copy of a repeated word has moved, or is omitted, extra or wrongly accented, if
+  that costs less, or as much with fewer mistakes. They never change how many words are misspelled,
+  wrongly accented, omitted or extra, and never save a move.
+- "wenn sie Sie sehen" for "wenn Sie sie sehen" is one move or two capitals, whichever costs less. Each
+  such place is judged by itself.
 - Mistakes of capitals count toward "fewest mistakes" in a tie, even if their penalty is 0.
 - Œ may be typed as OE or Oe, so an unaccented e after a capital O may be of either size. Any other
   ligature counts as its letters, so only the I of Dutch Ĳ or IJ is a first letter.

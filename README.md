@@ -74,6 +74,9 @@ cost nothing. Against "Hier, Éric a quitté l'Italie.":
 - A word opens a sentence if it's the first, or if there's a `.`, `!`, `?` or `…` between it and the
   word before. **Abbreviations are no exception.** In "M. Dupont", "Dupont" opens a sentence, so
   "M dupont" isn't marked, and neither is the capital in "etc. Et".
+- Where a word is repeated, capitals decide which copy has moved, or is omitted or extra. So "dass sie
+  kennen" for "dass Sie sie kennen" only lacks "Sie". "wenn sie Sie sehen" for "wenn Sie sie sehen" is one
+  move or two capitals, whichever costs less.
 - A text with wrong capitals is lined up twice, in case a moved "der" was taken for a "Der". So it
   takes a little over twice the times that are given below, and 10,000 words with no capitals take 3 s.
 

@@ -1,7 +1,7 @@
 // Decides which word of the answer each written word stands for.
 part second_reading, proofs/alignment
 
-import ./copies { choose_copies }
+import ./copies { Prices, choose_copies }
 import ./likeness { Likeness, likeness_of }
 import ./line_up { Pair, gain_of, is_line_up, line_up, runs_forward, total_of }
 import ./pairing { Pairing }
@@ -40,6 +40,13 @@ spec fn Texts.has_no_loose_twins(self, pairing: Pairing) -> Bool {
       @written[i].letters != @expected[j].letters
     }
   }
+}
+
+// It's for these two texts, and no two words with the same letters are both left loose.
+pub spec fn is_complete(pairing: Pairing, written: [Word], expected: [Word]) -> Bool {
+  pairing.expected_for.size == written.size
+    and pairing.written_for.size == expected.size
+    and Texts { written, expected }.has_no_loose_twins(pairing)
 }
 
 // Every word on either side has a partner, which is the same word.
@@ -104,6 +111,17 @@ pub fn align(written: [Word], expected: [Word]) -> Pairing {
   }
 
   texts.reconsider(pairing, places)
+}
+
+// Lets capitals decide which copy of a repeated word has moved, or is omitted or extra.
+pub fn realign(written: [Word], expected: [Word], partners: [Size?], prices: Prices) -> Pairing {
+  proved require partners.size == written.size
+
+  claim is_complete(result, written, expected)
+
+  var pairing = choose_copies(written, expected, Pairing.of(partners, expected.size), prices)
+  Texts { written, expected }.pair_moves(edit pairing, places: List<Size>.filled(written.size, 0))
+  pairing
 }
 
 // Keeps those of the draft's pairs that differ in nothing but accents.

@@ -5,13 +5,20 @@
 // word that's omitted or extra, and cuts them into stretches. Each stretch keeps its partners, or
 // is read as one word or blank that has moved from one end to the other. So it finds the cheapest
 // reading of any text that has only one word out of place.
+import ./capitals { has_wrong_capitals }
 import ./line_up { Pair }
 import ./pairing { Pairing }
+import ./scoring { Amount, Points }
 import ./words { Word }
+
+// The two penalties that are weighed against each other when capitals count.
+pub data Prices { capital: Amount, order: Amount }
 
 // Each field outranks all those below it.
 data Cost {
   misspellings: Int = 0,
+  accents: Int = 0,    // These two are counted only with prices, so that no capital is traded for
+  points: Points = 0,  // an accent.
   mistakes: Int = 0,
   changes: Int = 0,  // The new pairs, so that a tie changes nothing.
 }
@@ -21,25 +28,33 @@ Cost is Ordered
 fn Cost.plus(self, other: Cost) -> Cost {
   Cost {
     misspellings: @misspellings + other.misspellings,
+    accents: @accents + other.accents,
+    points: @points + other.points,
     mistakes: @mistakes + other.mistakes,
     changes: @changes + other.changes,
   }
 }
 
-const move_cost = Cost { mistakes: 1 }
+// What it comes to whatever the prices are.
+fn Cost.counts(self) -> (Int, Int, Int) { (@misspellings, @accents, @mistakes) }
 
 // How many words a short move may go past.
 const short_move = 10
 
-// The best that the search can make of the pairing.
-pub fn choose_copies(written: [Word], expected: [Word], first: Pairing) -> Pairing {
+// The best that the search can make of the pairing. Capitals have a say only if there are prices.
+pub fn choose_copies(
+  written: [Word],
+  expected: [Word],
+  first: Pairing,
+  prices: Prices? = none,
+) -> Pairing {
   claim result.expected_for.size == first.expected_for.size
     and result.written_for.size == first.written_for.size
 
   // Stretches can't overlap, so a move hides all that it goes past until it's left out of the rows.
   var pairing = copy first, in_order = first.in_order(), searched: Size? = none
   for reach in [expected.size, short_move, 0] {
-    rows = Rows.new(written, expected, pairing, in_order, reach)
+    rows = Rows.new(written, expected, prices, pairing, in_order, reach)
     if replace(edit searched, rows.top.size) == rows.top.size { continue }
 
     partners = rows.best_partners(pairing.expected_for)
@@ -55,12 +70,19 @@ pub fn choose_copies(written: [Word], expected: [Word], first: Pairing) -> Pairi
 data Link { written: Size?, expected: Size?, is_moved: Bool = false }
 
 // The same links twice: on top in the learner's order, and at the bottom in the answer's.
-type Rows { written: [Word], expected: [Word], top: List<Link>, bottom: List<Link> }
+type Rows {
+  written: [Word],
+  expected: [Word],
+  prices: Prices?,
+  top: List<Link>,
+  bottom: List<Link>,
+}
 
 // Leaves out the words that have moved past more than `reach` others.
 fn Rows.new(
   written: [Word],
   expected: [Word],
+  prices: Prices?,
   pairing: Pairing,
   in_order: [Pair],
   reach: Size,
@@ -96,7 +118,7 @@ fn Rows.new(
     next = Pair { written: pair.written + 1, expected: pair.expected + 1 }
   }
 
-  Rows { written, expected, top, bottom }
+  Rows { written, expected, prices, top, bottom }
 }
 
 fn moved_link(pair: Pair, in_order: [Pair], reach: Size) -> Link? {
@@ -115,12 +137,22 @@ fn Rows.cost(self, top: Link, bottom: Link) -> Cost? {
   changes = Int(top != bottom)
   (word, right) = (@written[written], @expected[expected])
   if word.letters == right.letters {
-    return Cost { mistakes: Int(word.spelling != right.spelling), changes }
+    accents = Int(word.spelling != right.spelling)
+    prices = @prices else return Cost { mistakes: accents, changes }
+    capitals = Int(has_wrong_capitals(@written, @expected, Pair { written, expected }))
+    return Cost {
+      accents,
+      points: prices.capital * capitals,
+      mistakes: accents + capitals,
+      changes,
+    }
   }
 
   if @expected[try top.expected].letters != right.letters { return none }
   Cost { misspellings: 1, mistakes: 1, changes }
 }
+
+fn Rows.move_cost(self) -> Cost { Cost { points: @prices?.order else 0, mistakes: 1 } }
 
 // Reads the columns from one of these to the other. What's on top of `from` stands for what's at
 // the bottom of `to`, and the rest close up. If the two are the same, that's one word in its place.
@@ -186,7 +218,7 @@ fn Rows.kept_stretch(self, start: Size) -> (Size, Cost) {
   while end == start or not unmatched.is_empty() {
     link = @top[end]
     total = total.plus(@cost(link, link) else panic("a word may keep its partner"))
-    if link.is_moved { total = total.plus(move_cost) }
+    if link.is_moved { total = total.plus(@move_cost()) }
     if link != @bottom[end] {
       for seen in [link, @bottom[end]] {
         if not unmatched.swap_remove(seen) { unmatched.add(seen) }
@@ -222,6 +254,7 @@ fn Rows.offer_moves(
   is_forward: Bool,
 ) {
   var passed = so_far, has_passed_a_word = false
+  var in_place = @cost(@top[start], @bottom[start]).map(cost => so_far.plus(cost))
   for last in nearest..@top.size {
     shift = if is_forward {
       Shift { from: start, to: last }
@@ -233,10 +266,19 @@ fn Rows.offer_moves(
     (top, bottom) = (@top[at], @bottom[shift.bottom_for(at)])
     passed = passed.plus(@cost(top, bottom) else return)
     if are_words(top, bottom) { has_passed_a_word = true }
+    if in_place is some(before) {
+      in_place = @cost(@top[last], @bottom[last]).map(cost => before.plus(cost))
+    }
 
     (from, to) = (@top[shift.from], @bottom[shift.to])
     var total = passed.plus(@cost(from, to) else continue)
-    if has_passed_a_word and are_words(from, to) { total = total.plus(move_cost) }
+    if has_passed_a_word and are_words(from, to) {
+      total = total.plus(@move_cost())
+
+      // A move has to explain more than one slip, or "Nous Nous" for "Nous nous" would be one.
+      if in_place is some(unmoved) and unmoved.counts() <= total.counts() { continue }
+    }
+
     offer(edit best[last + 1], Stretch { start, shift, total })
   }
 }

@@ -1,7 +1,7 @@
 // Sorts the differences between a learner's words and one answer into kinds of mistake.
 part proofs/marking
 
-import ./alignment { align, is_flawless }
+import ./alignment { align, is_complete, is_flawless }
 import ./capitals { has_wrong_capitals }
 import ./line_up { Pair, is_line_up, runs_forward }
 import ./pairing { Pairing }
@@ -38,7 +38,15 @@ spec fn stands_for(mark: Mark, position: Int) -> Bool {
 
 spec fn is_in_place(mark: Mark) -> Bool { mark is :paired(partner) and not partner.is_moved }
 
-pub fn mark_words(written: [Word], expected: [Word], capitals: Capitals = :ignored) -> Marking {
+// The verdicts, given which word of the answer each written word stands for.
+pub fn mark_pairs(
+  written: [Word],
+  expected: [Word],
+  pairing: Pairing,
+  capitals: Capitals,
+) -> Marking {
+  proved require is_complete(pairing, written, expected)
+
   claim result.marks.size == written.size
 
   // Each word of the answer is either omitted, once, or has just one written word standing for it.
@@ -108,6 +116,29 @@ pub fn mark_words(written: [Word], expected: [Word], capitals: Capitals = :ignor
     }
   }
 
+  Marking {
+    marks: marks_for(written, expected, pairing, capitals),
+    omitted: pairing.loose_expected(),
+  }
+}
+
+// All that's claimed of mark_pairs holds for the marking.
+pub spec fn is_sound(
+  marking: Marking,
+  written: [Word],
+  expected: [Word],
+  capitals: Capitals,
+) -> Bool {
+  any pairing: Pairing {
+    is_complete(pairing, written, expected)
+      and marking == mark_pairs(written, expected, pairing, capitals)
+  }
+}
+
+pub fn mark_words(written: [Word], expected: [Word], capitals: Capitals = :ignored) -> Marking {
+  claim result.marks.size == written.size and is_sound(result, written, expected, capitals)
+  claim if capitals == :ignored { result.count(:capital) == 0 }
+
   // A copy of the answer has no mistakes, except in its capitals.
   claim if capitals != :matched and is_copy(written, expected) {
     every kind: Kind { kind == :capital or result.count(kind) == 0 }
@@ -136,10 +167,7 @@ pub fn mark_words(written: [Word], expected: [Word], capitals: Capitals = :ignor
     align(written, expected)
   }
 
-  marking = Marking {
-    marks: marks_for(written, expected, pairing, capitals),
-    omitted: pairing.loose_expected(),
-  }
+  marking = mark_pairs(written, expected, pairing, capitals)
 
   prove if is_flawless(pairing, written, expected) {
     every kind: Kind {
@@ -275,6 +303,17 @@ pub fn Marking.count(self, kind: Kind) -> Size {
 }
 
 pub fn Marking.mistake_count(self) -> Int { Kind.all.sum(kind => Int(@count(kind))) }
+
+// For each written word, the word of the answer that it stands for.
+pub fn Marking.partners(self) -> List<Size?> {
+  @marks.map(mark => if mark is :paired(partner) { some(partner.expected) } else { none })
+}
+
+// As many words are misspelled, wrongly accented, omitted and extra, and no fewer have moved.
+pub fn Marking.saves_only_capitals(self, usual: Marking) -> Bool {
+  @count(:order) >= usual.count(:order)
+    and [Kind.spelling, :accent, :omitted, :extra].all(kind => @count(kind) == usual.count(kind))
+}
 
 // The same words are misspelled, wrongly accented, omitted and extra, and no fewer have moved.
 pub fn Marking.differs_only_by_moves(self, usual: Marking) -> Bool {

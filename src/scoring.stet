@@ -1,8 +1,10 @@
 // Prices the mistakes, and chooses the accepted answer that costs the learner least.
 import parallel
 import unicode
+import ./alignment { realign }
+import ./copies { Prices }
 import ./key { Key }
-import ./marking { Kind, Marking, mark_words }
+import ./marking { Kind, Marking, is_sound, mark_pairs, mark_words }
 import ./words {
   Word, exact_copies_are_copies, is_copy, is_exact_but_for_one_move, is_exact_copy,
   is_within_one_move, read_passage, with_plain_line_ends,
@@ -92,39 +94,46 @@ spec fn Penalties.accepts_but_for_one_move(self, written: [Word], accepted: [Wor
   is_exact_but_for_one_move(written, accepted)
 }
 
-// The usual line-up can't tell "Der" from "der", so when one of them moves it may take each for the
-// other. The move would then cost two capitals as well, so a line-up by capitals gets a try.
+// The usual line-up can't tell "Der" from "der", so when one of them is moved, omitted or extra it
+// may take each for the other, and charge for capitals too. So capitals get two tries: a whole new
+// line-up, and then a search for the cheapest copies in each stretch of the text.
 fn marking_for(written: [Word], expected: [Word], penalties: Penalties) -> Marking {
   claim result.marks.size == written.size
   claim is_fair(penalties.total(result), written, expected, penalties)
   claim if penalties.capital is none { result == mark_words(written, expected, :ignored) }
   claim if penalties.capital is not none {
-    result == mark_words(written, expected, :charged)
-      or result == mark_words(written, expected, :matched)
+    is_sound(result, written, expected, :charged) or is_sound(result, written, expected, :matched)
   }
 
-  // Trying the second line-up never costs the learner anything.
+  // Those tries never cost the learner anything.
   claim if penalties.capital is not none {
     penalties.total(result) <= penalties.total(mark_words(written, expected, :charged))
   }
 
-  if penalties.capital is none { return mark_words(written, expected) }
+  capital = penalties.capital else return mark_words(written, expected)
 
   proof exact_copies_are_copies(written, expected)
   usual = mark_words(written, expected, :charged)
   if usual.count(:capital) == 0 { return usual }
 
   matched = mark_words(written, expected, :matched)
-  is_better = matched.differs_only_by_moves(usual)
-    and (penalties.total(matched), matched.mistake_count())
-      < (penalties.total(usual), usual.mistake_count())
   prove if is_exact_but_for_one_move(written, expected) {
     matched.differs_only_by_moves(usual)
       and penalties.total(matched)
         == if is_exact_copy(written, expected) { 0 } else { penalties.order }
   }
 
-  if is_better { matched } else { usual }
+  is_better = matched.differs_only_by_moves(usual) and penalties.prefers(matched, usual)
+  best = if is_better { matched } else { usual }
+
+  pairing = realign(written, expected, best.partners(), Prices { capital, order: penalties.order })
+  chosen = mark_pairs(written, expected, pairing, :charged)
+  if chosen.saves_only_capitals(usual) and penalties.prefers(chosen, best) { chosen } else { best }
+}
+
+// It costs less than the other, or as much with fewer mistakes.
+fn Penalties.prefers(self, marking: Marking, other: Marking) -> Bool {
+  (@total(marking), marking.mistake_count()) < (@total(other), other.mistake_count())
 }
 
 fn assess(written: [Word], answer: Answer, penalties: Penalties) -> Assessment {

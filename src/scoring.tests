@@ -102,19 +102,27 @@ test "moving one word with its capitals is one mistake of order" (answer: Sample
   }
 }
 
-test "capitals change no other verdict, and at 0 they cost nothing" (
+// The letters of the extra words and of the omitted words, in no order of the text's.
+fn loose_words(marking: Marking, written: [Word], expected: [Word]) -> [List<List<Char>>; 2] {
+  var extra = List<List<Char>>()
+  for at, mark in marking.marks {
+    if mark == :extra { extra.push(written[at].letters) }
+  }
+
+  [extra.sorted(), marking.omitted.map(at => copy expected[at].letters).sorted()]
+}
+
+test "capitals change only which copy has a verdict, and at 0 they cost nothing" (
   text: Samples,
   answer: Samples,
 ) {
   (written, expected) = (words_of(text), words_of(answer))
   without = marking_for(written, expected, ones)
   marking = marking_for(written, expected, with_capitals)
-  expect without.count(:capital) == 0 and marking.omitted == without.omitted
+  expect without.count(:capital) == 0 and marking.count(:accent) == without.count(:accent)
+  expect loose_words(marking, written, expected) == loose_words(without, written, expected)
   for at, mark in marking.marks {
-    for kind in [Kind.spelling, :accent, :extra] {
-      expect mark.is_charged_for(kind) == without.marks[at].is_charged_for(kind)
-    }
-
+    expect mark.is_charged_for(:spelling) == without.marks[at].is_charged_for(:spelling)
     if mark.is_charged_for(:spelling) { expect not mark.is_charged_for(:capital) }
   }
 

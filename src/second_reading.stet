@@ -40,11 +40,14 @@ fn Texts.or_word_for_word(self, take pairing: Pairing) -> Pairing {
   size = @written.size
   if (size, letter_count(@written)) != (@expected.size, letter_count(@expected)) { return pairing }
 
+  // The search has already been through every reading of these words that has one move.
+  other = @tally(pairing.expected_for)
+  if other.spelled == size and other.moves <= 1 { return pairing }
+
   in_place = Pairing.of(List<Size?>.filled_by(size, at => at), size)
   plain = choose_copies(@written, @expected, in_place)
-  (tally, other) = (@tally(plain.expected_for), @tally(pairing.expected_for))
-  is_better = other.spelled < size
-    or (tally.mistakes, max(tally.moves, 1)) < (other.mistakes, max(other.moves, 1))
+  tally = @tally(plain.expected_for)
+  is_better = other.spelled < size or (tally.mistakes, tally.moves) < (other.mistakes, other.moves)
   if tally.spelled == size and is_better { plain } else { pairing }
 }
 

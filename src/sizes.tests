@@ -7,6 +7,7 @@ import ./words { read_passage }
 table Stem | small: Str | big: Str {
   sie      | "sie"      | "Sie"
   das      | "das"      | "Das"
+  accented | "síe"      | "Síe"
 }
 
 // A word as one of the two texts has it.
@@ -84,13 +85,17 @@ test "one extra word pays for that alone" (dictation: Dictation, extra: Typed) {
   }
 }
 
+fn with_move(dictation: [Dictated], from: Int, to: Int) -> List<Typed> {
+  var origins = in_place(dictation)
+  moved = origins.remove(from)
+  origins.insert(to, moved)
+  copy_of(dictation, origins)
+}
+
 test "one moved word pays for that alone" (dictation: Dictation) {
   for from in 0..dictation.size {
     for to in 0..dictation.size {
-      var origins = in_place(dictation)
-      moved = origins.remove(from)
-      origins.insert(to, moved)
-      written = copy_of(dictation, origins)
+      written = with_move(dictation, from, to)
       found = charges(written, dictation)
       if written.map(word => word.stem) != dictation.map(word => word.right.stem) {
         expect found == [Kind.order]
@@ -98,6 +103,22 @@ test "one moved word pays for that alone" (dictation: Dictation) {
         // A word that has only passed its own copies may show as nothing, or as one wrong capital.
         expect found is [] | [:order] | [:capital]
       }
+    }
+  }
+}
+
+test "a move in a copy without accents is shown as no more when capitals count" (
+  dictation: Dictation,
+) {
+  accents = dictation.count(word => word.right.stem == :accented)
+  for from in 0..dictation.size {
+    for to in 0..dictation.size {
+      bare = with_move(dictation, from, to).map(word => {
+        Typed { ..word, stem: if word.stem == :accented { :sie } else { word.stem } }
+      })
+
+      found = charges(bare, dictation)
+      expect found.count(kind => kind == :accent) == accents and found.size <= accents + 1
     }
   }
 }
