@@ -791,3 +791,43 @@ test "one move or two capitals, whichever costs less, beside an omission too" wi
     expect score_for(text, answers, "--capital 0.1") == "Score: 18.8 / 20"
   })
 }
+
+test "a word in capitals pays only for its accent" with scenarios {
+  (text, answers) = each(
+    ("JOYEUX NOEL", "JOYEUX NOËL"),
+    ("POETE", "POÈTE"),
+    ("ZOE", "ZOÉ"),
+    ("COÉFFICIENT", "COEFFICIENT"),
+  )
+  with_example(() => {
+    expect score_for(text, answers, "--capital 1") == "Score: 19.5 / 20"
+  })
+}
+
+test "an Œ may be typed as OE beside words in capitals" with scenarios {
+  answers = "JOYEUX NOËL, ma sœur ZOÉ ! Œuvre de paix.\n"
+  text = "JOYEUX NOEL, ma soeur ZOE ! OEuvre de paix.\n"
+  expected = """
+    Marked against the answer on line 1.
+
+    JOYEUX [NOEL]¹, ma soeur [ZOE]² ! OEuvre de paix.
+
+    1  accent  "NOEL" should be "NOËL"
+    2  accent  "ZOE" should be "ZOÉ"
+
+    Mistake   Count  Each  Lost
+    spelling      0     1     0
+    accent        2   0.5     1
+    capital       0     1     0
+    omitted       0     1     0
+    extra         0     1     0
+    order         0   0.5     0
+    total         2           1
+
+    Score: 19 / 20
+    """
+  with_example(() => {
+    expect run_with_answers(answers, text, "--capital 1")
+      == CommandResult { stdout: "{expected}\n" }
+  })
+}
