@@ -55,6 +55,31 @@ test "a ligature's capital costs nothing on any keyboard" {
   expect wrong("une {typed}", "une œuvre") == typed
 }
 
+test "no accent on any letter of a word gives it wrong capitals, whatever its sizes are" {
+  alphabet = "abcdefghijklmnopqrstuvwxyzABCDEFGHIJKLMNOPQRSTUVWXYZ"
+  (first_accent, second_accent) = each(("\u{301}", ""), ("", "\u{308}"), ("\u{302}", "\u{300}"))
+  for first in alphabet.chars {
+    for second in alphabet.chars {
+      bare = "de X{first}{second}L"
+      accented = "de X{first}{first_accent}{second}{second_accent}L"
+      expect wrong(bare, accented) == "" and wrong(accented, bare) == ""
+    }
+  }
+}
+
+test "however an Œ is typed, it has the same capitals against any other word" {
+  other = each("oe", "oE", "Oe", "OE", "Œ", "œ", "oé", "oÉ", "Oé", "OÉ", "ÔE", "Ôe")
+  (word, right) = ("de C{each("OE", "Oe")}UR", "de C{other}UR")
+  expect wrong(word, right).is_empty() == wrong("de CŒUR", right).is_empty()
+  expect wrong(right, word) == wrong(right, "de CŒUR")
+  expect wrong(right, word).is_empty() == other.chars.first().map(unicode.is_upper)
+}
+
+test "an e that can't be half of an Œ has to be of the right size" {
+  (word, right) = each(("ZOé", "ZOÉ"), ("NOËL", "NOëL"), ("coEur", "cœur"), ("CÔeUR", "CÔEUR"))
+  expect wrong(word, right) == word
+}
+
 // Each letter comes in both sizes.
 table Letter | small: Str | big: Str {
   a          | "a"        | "A"
