@@ -92,7 +92,8 @@ These apply only with `--capital`.
 - "wenn sie Sie sehen" for "wenn Sie sie sehen" is one move or two capitals, whichever costs less. Each
   such place is judged by itself.
 - Mistakes of capitals count toward "fewest mistakes" in a tie, even if their penalty is 0.
-- Œ may be typed as OE or Oe, so an unaccented e after a capital O may be of either size. Any other
+- Œ may be typed as OE or Oe, so an unaccented e after a capital O may be of either size, even
+  against an É. So "ZOe" for "ZOÉ" is only an accent mistake, while "ZOé" has wrong capitals. Any other
   ligature counts as its letters, so only the I of Dutch Ĳ or IJ is a first letter.
 - A digit isn't a letter, so the first letter of "2e" is the e.
 - Other forms of `.`, `!`, `?` and `…` open a sentence too, such as the full-width ones and ‼. A line

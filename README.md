@@ -183,7 +183,7 @@ Proved, for every run that prints a report:
 - **Capitals.** With `--capital`, a word pays for them once if the capitals that were found in it break
   the rules under "Capitals", and otherwise not at all. A misspelled or extra word never pays, and
   without the option no word does. Finding a word's capitals, and which words open a sentence, is only
-  tested, and has a known bug: "NOEL" for "NOËL" is charged for capitals (see REVIEWS.md).
+  tested.
 - The points lost are each penalty times the count of its mistakes, and no other answer would have
   cost fewer. The report ends with full marks less those points, or with zero.
 - The list of corrections has as many of each kind as are charged.

@@ -1,17 +1,18 @@
 // Judges the capitals of a written word by those of the word that it stands for.
 import unicode
 import ./line_up { Pair }
-import ./words { Word }
+import ./words { Case, Word }
 
 // Every letter after the first is of the right size, and the first is too unless it's free.
 spec fn follows_the_rule(written: [Word], expected: [Word], pair: Pair) -> Bool {
   (word, right) = (written[pair.written], expected[pair.expected])
-  (is_capital, should_be) = (word.capitals.get(0) == true, right.capitals.get(0) == true)
+  (is_capital, should_be) = (word.capitals.get(0) == :capital, right.capitals.get(0) == :capital)
   (opens, should_open) =
     (opens_sentence(written, pair.written), opens_sentence(expected, pair.expected))
-  max(word.capitals.size, 1) == max(right.capitals.size, 1)
-    and (every at in 1..word.capitals.size { word.capitals[at] == right.capitals[at] })
-    and if is_capital { should_be or opens } else { not should_be or (should_open and not opens) }
+  (every at in 1..max(word.capitals.size, right.capitals.size) {
+    (case, right_case) = (word.capitals.get(at) else :small, right.capitals.get(at) else :small)
+    case == right_case or case == :either or right_case == :either
+  }) and if is_capital { should_be or opens } else { not should_be or (should_open and not opens) }
 }
 
 // The two words must have the same letters. Punctuation doesn't count, so the first letter may
@@ -22,7 +23,12 @@ pub fn has_wrong_capitals(written: [Word], expected: [Word], pair: Pair) -> Bool
   claim result == not follows_the_rule(written, expected, pair)
 
   (word, right) = (written[pair.written], expected[pair.expected])
-  if later_capitals(word) != later_capitals(right) { return true }
+  for at in 1..max(word.capitals.size, right.capitals.size) {
+    if (case_at(word, at), case_at(right, at)) is (:small, :capital) | (:capital, :small) {
+      return true
+    }
+  }
+
   if starts_with_capital(word) == starts_with_capital(right) { return false }
 
   opens = opens_sentence(written, pair.written)
@@ -35,11 +41,9 @@ pub fn has_wrong_capitals(written: [Word], expected: [Word], pair: Pair) -> Bool
   not is_free
 }
 
-fn starts_with_capital(word: Word) -> Bool { word.capitals.first() == true }
+fn starts_with_capital(word: Word) -> Bool { case_at(word, 0) == :capital }
 
-fn later_capitals(word: Word) -> [Bool] {
-  if word.capitals.is_empty() { word.capitals } else { word.capitals[1..] }
-}
+fn case_at(word: Word, at: Size) -> Case { word.capitals.get(at) else :small }
 
 // NFKD turns … into full stops, and narrows the full-width signs.
 fn opens_sentence(words: [Word], at: Size) -> Bool {

@@ -7,7 +7,14 @@ pub data Word {
   spelling: List<Char>,  // The word in lower case, with each accent after its letter.
   letters: List<Char>,   // The spelling without its accents.
   letter_bits: u64,      // A bit for each of those letters. Different letters may share one.
-  capitals: List<Bool>,  // Which letters are capitals, up to the last. A digit isn't a letter.
+  capitals: List<Case>,  // Each letter's size, up to the last that isn't small. A digit has none.
+}
+
+// The second half of an Œ has no size of its own.
+pub table Case | sign: Char {
+  small        | 'a'
+  capital      | 'A'
+  either       | '?'
 }
 
 pub data Passage { words: List<Word>, ending: Text }
@@ -194,17 +201,20 @@ fn plain_form(typed: Str) -> Text {
   unicode.nfkd(plain)
 }
 
-fn capitals_in(plain: Str) -> List<Bool> {
-  var capitals = List<Bool>(), position: Size = 0
+fn capitals_in(plain: Str) -> List<Case> {
+  var capitals = List<Case>(), position: Size = 0
   if not plain.chars.any(unicode.is_upper) { return capitals }
 
   chars = plain.char_list()
   for at, c in chars {
     // Greek's iota below is a mark, but it's spelled as the letter.
     if not unicode.is_letter(unicode.fold_char(c)) { continue }
-    if unicode.is_upper(c) and not ends_typed_oe(chars, at) {
-      capitals.grow_to(position, false)
-      capitals.push(true)
+    if ends_typed_oe(chars, at) {
+      capitals.push(:either)
+    } else if unicode.is_upper(c) {
+      capitals.grow_to(position, :small)
+      capitals.push(:capital)
+      if c == 'Œ' { capitals.push(:either) }
     }
 
     position += if c is 'œ' | 'Œ' { 2 } else { 1 }
@@ -213,10 +223,10 @@ fn capitals_in(plain: Str) -> List<Bool> {
   capitals
 }
 
-// A keyboard with no Œ types it as OE or Oe, so all three are read as one capital.
+// A keyboard with no Œ types it as OE or Oe, so all three are read alike.
 fn ends_typed_oe(chars: [Char], at: Size) -> Bool {
   is_accented = chars.get(at + 1) is some(next) and is_mark(next)
-  chars.get(at - 1) == 'O' and chars[at] == 'E' and not is_accented
+  chars.get(at - 1) == 'O' and chars[at] is 'E' | 'e' and not is_accented
 }
 
 fn spelling_of(plain: Str) -> List<Char> {
@@ -293,15 +303,13 @@ pub fn Word.is_same_as(self, other: Word) -> Bool {
   @letters == other.letters and @spelling == other.spelling
 }
 
-// Its spelling is a letter for the size of each of the word's, a space, and the word's own
+// Its spelling is a sign for the size of each of the word's letters, a space, and the word's own
 // spelling.
 pub spec fn spells_capitals_of(spelled: Word, word: Word) -> Bool {
   size = word.capitals.size
   spelled.letters == word.letters
     and spelled.spelling.size > size
-    and (every at, is_capital in word.capitals {
-      spelled.spelling[at] == if is_capital { 'A' } else { 'a' }
-    })
+    and (every at, case in word.capitals { spelled.spelling[at] == case.sign })
     and spelled.spelling[size] == ' '
     and spelled.spelling[size + 1..] == word.spelling
 }
@@ -311,7 +319,7 @@ pub spec fn spells_capitals_of(spelled: Word, word: Word) -> Bool {
 pub fn Word.with_capitals_spelled(self) -> Word {
   claim spells_capitals_of(result, self)
 
-  sizes: List<Char> = @capitals.map(is_capital => if is_capital { 'A' } else { 'a' })
+  sizes: List<Char> = @capitals.map(case => case.sign)
   Word { ..self, spelling: sizes + [' '] + @spelling }
 }
 

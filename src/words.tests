@@ -216,7 +216,7 @@ test "every Latin letter is read as the plain characters that Unicode says it st
 // For each word, the positions of its capitals.
 fn capitals(text: Str) -> List<List<Int>> {
   read_passage(text).words.map(word => {
-    List.filled_by(word.capitals.size, at => Int(at)).filter(at => word.capitals[at])
+    List.filled_by(word.capitals.size, at => Int(at)).filter(at => word.capitals[at] == :capital)
   })
 }
 
