@@ -117,13 +117,13 @@ fn marking_for(written: [Word], expected: [Word], penalties: Penalties) -> Marki
   if usual.count(:capital) == 0 { return usual }
 
   matched = mark_words(written, expected, :matched)
+  is_better = matched.differs_only_by_moves(usual) and penalties.prefers(matched, usual)
   prove if is_exact_but_for_one_move(written, expected) {
     matched.differs_only_by_moves(usual)
       and penalties.total(matched)
         == if is_exact_copy(written, expected) { 0 } else { penalties.order }
   }
 
-  is_better = matched.differs_only_by_moves(usual) and penalties.prefers(matched, usual)
   best = if is_better { matched } else { usual }
 
   pairing = realign(written, expected, best.partners(), Prices { capital, order: penalties.order })
