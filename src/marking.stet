@@ -209,6 +209,8 @@ fn align_by_capitals(written: [Word], expected: [Word]) -> Pairing {
 
   spelled = written.map(word => word.with_capitals_spelled())
   right = expected.map(word => word.with_capitals_spelled())
+
+  // Two words are now the same just if they had the same capitals too.
   prove every i in 0..written.size, j in 0..expected.size {
     are_same(spelled[i], right[j]) == are_identical(written[i], expected[j])
   } by {
