@@ -67,6 +67,7 @@ cost nothing. Against "Hier, Éric a quitté l'Italie.":
 
 - A word has wrong capitals if any letter is a capital where the word that it stands for has a small
   one, or the reverse, in any script. It pays once, however many letters are wrong.
+- Œ may be typed as OE or Oe, so an unaccented e after a capital O has no size of its own.
 - A misspelled or extra word doesn't also pay for capitals. A word with wrong accents does.
 - Punctuation still doesn't count, so a word's first letter is free in two cases. It may be a capital
   if the learner's word opens a sentence. It may be small if the answer's word opens a sentence and
@@ -76,7 +77,8 @@ cost nothing. Against "Hier, Éric a quitté l'Italie.":
   "M dupont" isn't marked, and neither is the capital in "etc. Et".
 - Where a word is repeated, capitals decide which copy has moved, or is omitted or extra. So "dass sie
   kennen" for "dass Sie sie kennen" only lacks "Sie". "wenn sie Sie sehen" for "wenn Sie sie sehen" is one
-  move or two capitals, whichever costs less.
+  move or two capitals, whichever costs less. But a copy that's right word for word except for one
+  capital pays for that capital, so "Nous Nous levons" for "Nous nous levons" isn't read as a move.
 - A text with wrong capitals is lined up twice, in case a moved "der" was taken for a "Der". So it
   takes a little over twice the times that are given below, and 10,000 words with no capitals take 3 s.
 
@@ -160,7 +162,8 @@ A longer passage or text takes longer, by up to the square of its length.
 - **Other scripts are left out.** Their words are still compared, but a wrong mark on a Greek or
   Cyrillic letter counts as spelling, and a text without spaces isn't split into words.
 - Time grows with the square of the length. For each answer, 500 words take under 0.1 s, and 10,000
-  take about 1 s and 100 MB, or 20 s if the text has nothing to do with the answer.
+  take about 1 s and 100 MB, or up to 30 s if the text has nothing to do with the answer, or is one
+  word over and over.
 
 ## What's proved, and what's tested
 Proved, for every run that prints a report:
@@ -190,29 +193,35 @@ Proved, for every run that prints a report:
 
 With `--capital`, full marks and the cost of a move are proved only if every word keeps exactly the
 capitals that it has in the answer. That leaves out a first letter that rightly changes size, as in
-"Il pleut hier" for "Hier il pleut". If the answer repeats the moved word, such a move can wrongly cost
-a capital too (see REVIEWS.md).
+"Il pleut hier" for "Hier il pleut", which is only tested.
 
 The proofs start from words that have been read, and stop at the layout. These are only tested:
 - **Reading.** Splitting a text into words and a file into answers, and telling letters from accents.
   Drawn lines of any text get full marks against themselves. The decomposition comes from a library,
-  and is tested on every precomposed Latin letter.
+  and is tested on every precomposed Latin letter. Every run of up to five apostrophes, quotation marks,
+  spaces and commas is tried between two letters.
 - **A key's readings and faults.** Drawn keys are compared with a slow list of their readings, and
   their reports with those that the readings give in a file of answers, ties included. So is one key
-  of 160 words and 4096 readings. The faults and their lines have fixed examples.
+  of 160 words and 4096 readings. The faults and their lines have fixed examples. Each kind of form is
+  tried against each kind of neighbor for a lost space, and no drawn `=` in a choice reaches a reading.
 - **The equivalences beyond NFD.** Every Latin character is compared with its compatibility
   decomposition, and drawn texts that are typed in two ways get the same tally and score.
 - **A move among other mistakes.** In drawn dictations it costs at most one order penalty, unless the
   answer repeats words and a word is also taken for a different one. The words that are drawn for this
   don't resemble each other. In one sentence of look-alikes, every move is tried with each kind of
   other mistake, and they're never more than two mistakes together.
+- **A move among missing accents.** Drawn copies with only those faults, in words such as "a" and "à",
+  are never shown more mistakes than they have, and have nothing misspelled, omitted or extra.
 - **Several moves.** Drawn shuffles of look-alikes have nothing omitted or extra, and just as many
   mistakes as the fewest moves that would put them right.
 - **Capitals.** Every capital in Unicode is told from its small letter, drawn words are judged letter by
   letter, and drawn texts cost the same on two keyboards. In drawn dictations, `--capital` doesn't
-  change which words are misspelled, wrongly accented, omitted or extra, and with 0 it doesn't change
-  the score. A word that comes in two sizes, as in "Sie sie", may be taken for its other copy and
-  charged for capitals, if one of them is omitted, extra, or moved among other mistakes.
+  change how many words are misspelled, wrongly accented, omitted or extra, and with 0 it doesn't change
+  the score. Adding or dropping an accent never gives a word wrong capitals.
+- **A word that comes in two sizes,** as in "Sie sie". In drawn answers, each word is moved to every
+  place, left out and given an extra neighbor, with first letters of any size that's allowed. The copy
+  pays for that fault alone, but for the "Nous Nous" case under "Capitals". Where several mistakes are
+  close together, such a word may still be taken for its other copy and charged for capitals.
 - **The printed report.** Drawn reports are read back, and their marks, tally and score are checked
   against their corrections. The wording, the options and the choice between answers that cost the
   same have fixed examples.
