@@ -1,30 +1,25 @@
 # Notes
 
 ## Open questions
-- With `--capital`, is "Nous Nous levons" for "Nous nous levons" one wrong capital, or a "nous" that
-  has moved to the start and rightly grown? Rule 13 would allow the move, which costs less. For now, a
-  copy that's right word for word but for one capital pays for that capital.
-- Should `{de |d'}{ouate|eau}` be refused? It loses its space as `{de |d'}ouate` does, but what stands
-  directly after the `}` is a brace and not a letter, so for now it's accepted.
+None.
 
 ## Rules that must always hold
-1. I never lose points for how my keyboard encoded a letter.
-2. A word that I moved costs me one order penalty. It is never also missing in one place and extra
-   in another.
-3. My score comes from the accepted answer that treats me best.
+1. How my text, the answers or a key were encoded never costs me points. Whether an accented letter is
+   one character or has combining marks never changes the report, or whether a key is refused.
+2. My score comes from the accepted answer that treats me best. A key gives me exactly the score that
+   I'd get from all of its readings written out as accepted answers.
+3. If I write an accepted answer or a reading of a key, I get full marks, and one fault in it is charged
+   as that alone:
+   - A word that I moved costs me one order penalty. It is never also missing in one place and extra in
+     another.
+   - If my only fault is one moved, omitted or extra word, I pay for nothing else, also where a first
+     letter rightly changes size. The exception is a copy that's right word for word but for one capital.
+     That pays for the capital, so "Nous Nous levons" for "Nous nous levons" is never read as a move.
+   - If my only faults are one moved word and missing accents, I'm never shown more mistakes than those.
 4. Each word that I wrote, and each word of the answer, is accounted for exactly once.
-5. If I write an accepted answer, I get full marks.
-6. I lose exactly the teacher's penalties for the mistakes that I'm shown, and never go below zero.
-7. A key gives me exactly the score that I'd get from all of its readings written out as accepted
-   answers.
-8. If I write any reading I get full marks, and if I move one of its words I lose one order penalty
-   at most.
-9. How the key or my text was encoded never changes the report, or whether the key is refused.
-10. Without `--capital`, capitals have no say in my report, and its tally has no row for them.
-11. A word pays for its capitals once at most, and never when it's also charged for spelling.
-12. If my only faults are one moved word and missing accents, I'm never shown more mistakes than those.
-13. If my only fault is one moved, omitted or extra word, I pay for that alone, also where a first letter
-    rightly changes size.
+5. I lose exactly the teacher's penalties for the mistakes that I'm shown, and never go below zero.
+6. Without `--capital`, capitals have no say in my report, and its tally has no row for them. With it, a
+   word pays for its capitals once at most, and never when it's also charged for spelling.
 
 ## Other rules
 
