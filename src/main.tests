@@ -831,3 +831,189 @@ test "an Œ may be typed as OE beside words in capitals" with scenarios {
       == CommandResult { stdout: "{expected}\n" }
   })
 }
+
+test "the penalties choose the answer, and lines with no words aren't answers" with scenarios {
+  answers = "Il a pris une clé.\n\n---\nIl a pris une petite cle.\n"
+  text = "Il a pris une cle.\n"
+  expected = """
+    Marked against the answer on line 4, the best of 2.
+
+    Il a pris une […]¹ cle.
+
+    1  omitted  "petite" is missing
+
+    Mistake   Count  Each  Lost
+    spelling      0     1     0
+    accent        0     2     0
+    omitted       1     1     1
+    extra         0     1     0
+    order         0   0.5     0
+    total         1           1
+
+    Score: 19 / 20
+    """
+  with_example(() => {
+    expect run_with_answers(answers, text, "--accent 2") == CommandResult { stdout: "{expected}\n" }
+  })
+}
+
+test "an empty text has every word omitted, and the score stops at zero" with scenarios {
+  answers = "Il pleut fort.\n"
+  text = ""
+  expected = """
+    Marked against the answer on line 1.
+
+    […]¹ […]² […]³
+
+    1  omitted  "Il" is missing
+    2  omitted  "pleut" is missing
+    3  omitted  "fort" is missing
+
+    Mistake   Count  Each  Lost
+    spelling      0     1     0
+    accent        0   0.5     0
+    omitted       3     2     6
+    extra         0     1     0
+    order         0   0.5     0
+    total         3           6
+
+    Score: 0 / 5
+    """
+  with_example(() => {
+    expect run_with_answers(answers, text, "--omitted 2 --out-of 5")
+      == CommandResult { stdout: "{expected}\n" }
+  })
+}
+
+test "a word that's moved and misspelled pays for both, under one number" with scenarios {
+  answers = "Demain, l'élève ira à l'école.\n"
+  text = "L'élève ira à l’école demin.\n"
+  expected = """
+    Marked against the answer on line 1.
+
+    L'élève ira à l’école [demin]¹.
+
+    1  spelling  "demin" should be "Demain"
+    1  order     "demin" belongs at the start
+
+    Mistake   Count  Each  Lost
+    spelling      1     1     1
+    accent        0   0.5     0
+    omitted       0     1     0
+    extra         0     1     0
+    order         1   0.5   0.5
+    total         2         1.5
+
+    Score: 18.5 / 20
+    """
+  with_example(() => {
+    expect run_with_answers(answers, text) == CommandResult { stdout: "{expected}\n" }
+  })
+}
+
+test "two words that are run together are a misspelling and an omission" with scenarios {
+  answers = "Il se lève de bonne heure.\n"
+  text = "Il se lève de bonheur.\n"
+  expected = """
+    Marked against the answer on line 1.
+
+    Il se lève de [bonheur]¹ […]².
+
+    1  spelling  "bonheur" should be "bonne"
+    2  omitted   "heure" is missing
+
+    Mistake   Count  Each  Lost
+    spelling      1     1     1
+    accent        0   0.5     0
+    omitted       1     1     1
+    extra         0     1     0
+    order         0   0.5     0
+    total         2           2
+
+    Score: 18 / 20
+    """
+  with_example(() => {
+    expect run_with_answers(answers, text) == CommandResult { stdout: "{expected}\n" }
+  })
+}
+
+test "one wrong capital beside another copy of the word is shown as a capital" with scenarios {
+  answers = "Nous nous levons tard.\n"
+  text = "Nous Nous levons tard.\n"
+  expected = """
+    Marked against the answer on line 1.
+
+    Nous [Nous]¹ levons tard.
+
+    1  capital  "Nous" should be "nous"
+
+    Mistake   Count  Each  Lost
+    spelling      0     1     0
+    accent        0   0.5     0
+    capital       1     1     1
+    omitted       0     1     0
+    extra         0     1     0
+    order         0   0.5     0
+    total         1           1
+
+    Score: 19 / 20
+    """
+  with_example(() => {
+    expect run_with_answers(answers, text, "--capital 1")
+      == CommandResult { stdout: "{expected}\n" }
+  })
+}
+
+test "two copies that have changed places are shown as capitals if that costs less" with scenarios {
+  answers = "Wenn Sie sie sehen, winken wir.\n"
+  text = "Wenn sie Sie sehen, winken wir.\n"
+  expected = """
+    Marked against the answer on line 1.
+
+    Wenn [sie]¹ [Sie]² sehen, winken wir.
+
+    1  capital  "sie" should be "Sie"
+    2  capital  "Sie" should be "sie"
+
+    Mistake   Count  Each  Lost
+    spelling      0     1     0
+    accent        0   0.5     0
+    capital       2   0.1   0.2
+    omitted       0     1     0
+    extra         0     1     0
+    order         0   0.5     0
+    total         2         0.2
+
+    Score: 19.8 / 20
+    """
+  with_example(() => {
+    expect run_with_answers(answers, text, "--capital 0.1")
+      == CommandResult { stdout: "{expected}\n" }
+  })
+}
+
+test "a choice may lose its space against another choice" with scenarios {
+  answers = "Un peu \{de |d'}\{ouate|eau}.\n"
+  text = "Un peu d'eau.\n"
+  expected = """
+    Marked against the key, the best of 4 readings.
+
+    Un peu d'eau.
+
+    No mistakes.
+
+    Score: 20 / 20
+    """
+  with_example(() => {
+    expect run_with_answers(answers, text, "--key") == CommandResult { stdout: "{expected}\n" }
+  })
+}
+
+test "a file of answers with no words is refused" with scenarios {
+  answers = "\n...\n"
+  text = "Il pleut.\n"
+  with_example(() => {
+    expect run_with_answers(answers, text)
+      == refusal("the file of accepted answers has no words in it")
+  })
+}
