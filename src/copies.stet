@@ -1,13 +1,13 @@
 // Chooses again which copy of a repeated word each written word stands for.
 //
 // A line-up weighs only the words that stay in place, so it can't see what the moved word will pay.
-// This search can. It writes the two texts in rows of the same length, with a blank opposite each
-// word that's omitted or extra, and cuts them into stretches. Each stretch keeps its partners, or
-// is read as one word or blank that has moved from one end to the other. So it finds the cheapest
-// reading of any text that has only one word out of place.
+// This search can. It writes the two texts in rows, and cuts those into stretches. Each stretch
+// keeps its partners, or is read as one word or blank that has moved from one end to the other. So
+// it finds the cheapest reading of any text that has only one word out of place.
 import ./capitals { has_wrong_capitals }
 import ./line_up { Pair }
 import ./pairing { Pairing }
+import ./rows { Link, Rows }
 import ./scoring { Amount, Points }
 import ./words { Word }
 
@@ -45,92 +45,51 @@ const short_move = 10
 pub fn choose_copies(
   written: [Word],
   expected: [Word],
-  first: Pairing,
+  take first: Pairing,
   prices: Prices? = none,
 ) -> Pairing {
   claim result.expected_for.size == first.expected_for.size
     and result.written_for.size == first.written_for.size
 
-  // Stretches can't overlap, so a move hides all that it goes past until it's left out of the rows.
-  var pairing = copy first, in_order = first.in_order(), searched: Size? = none
-  for reach in [expected.size, short_move, 0] {
-    rows = Rows.new(written, expected, prices, pairing, in_order, reach)
-    if replace(edit searched, rows.top.size) == rows.top.size { continue }
+  in_order = first.in_order()
+  var search = Search { written, expected, prices, pairing: first, in_order }
+  whole = search.rows(reach: expected.size)
+  search.improve(whole)
 
-    partners = rows.best_partners(pairing.expected_for)
-    if partners == pairing.expected_for { continue }
-    pairing = Pairing.of(partners, first.written_for.size)
-    in_order = pairing.in_order()
-  }
+  // Stretches can't overlap, so a move hides every mistake that it goes past. The search is run
+  // again without the long moves, and then without any, if that leaves different rows to search.
+  without_long_moves = search.rows(reach: short_move)
+  if without_long_moves.size() != whole.size() { search.improve(without_long_moves) }
 
-  pairing
+  without_moves = search.rows(reach: 0)
+  if without_moves.size() != without_long_moves.size() { search.improve(without_moves) }
+
+  search.pairing
 }
 
-// Two partners, or a loose word and its blank.
-data Link { written: Size?, expected: Size?, is_moved: Bool = false }
-
-// The same links twice: on top in the learner's order, and at the bottom in the answer's.
-type Rows {
+type Search {
   written: [Word],
   expected: [Word],
   prices: Prices?,
-  top: List<Link>,
-  bottom: List<Link>,
+  pairing: Pairing,      // The best so far.
+  in_order: List<Pair>,  // Its pairs that haven't moved, which are slow to find.
 }
 
-// Leaves out the words that have moved past more than `reach` others.
-fn Rows.new(
-  written: [Word],
-  expected: [Word],
-  prices: Prices?,
-  pairing: Pairing,
-  in_order: [Pair],
-  reach: Size,
-) -> Rows {
-  var top = List<Link>(), bottom = List<Link>(), next = Pair { written: 0, expected: 0 }
-  for pair in in_order + [Pair { written: written.size, expected: expected.size }] {
-    // Both rows have the extra words of a gap ahead of its omitted words.
-    for at in next.written..pair.written {
-      if pairing.expected_for[at] is some(partner) {
-        if moved_link(Pair { written: at, expected: partner }, in_order, reach) is some(link) {
-          top.push(link)
-        }
-      } else {
-        top.push(Link { written: at, expected: none })
-        bottom.push(Link { written: at, expected: none })
-      }
-    }
+fn Search.rows(self, reach: Size) -> Rows { Rows.new(@pairing, @in_order, reach) }
 
-    for at in next.expected..pair.expected {
-      if pairing.written_for[at] is some(partner) {
-        if moved_link(Pair { written: partner, expected: at }, in_order, reach) is some(link) {
-          bottom.push(link)
-        }
-      } else {
-        top.push(Link { written: none, expected: at })
-        bottom.push(Link { written: none, expected: at })
-      }
-    }
+fn Search.improve(edit self, rows: Rows) {
+  claim @pairing.expected_for.size == old @pairing.expected_for.size
+    and @pairing.written_for.size == old @pairing.written_for.size
 
-    if pair.written == written.size { break }
-    top.push(Link { written: pair.written, expected: pair.expected })
-    bottom.push(Link { written: pair.written, expected: pair.expected })
-    next = Pair { written: pair.written + 1, expected: pair.expected + 1 }
-  }
-
-  Rows { written, expected, prices, top, bottom }
-}
-
-fn moved_link(pair: Pair, in_order: [Pair], reach: Size) -> Link? {
-  passed = in_order.partition_point(other => other.written < pair.written)
-    - in_order.partition_point(other => other.expected < pair.expected)
-  if passed.abs() > reach { return none }
-  Link { written: pair.written, expected: pair.expected, is_moved: true }
+  partners = @best_partners(rows)
+  if partners == @pairing.expected_for { return }
+  @pairing = Pairing.of(partners, @pairing.written_for.size)
+  @in_order = @pairing.in_order()
 }
 
 // What it costs for the word on top to stand for the one at the bottom, if it may. That has to have
 // its own letters or its partner's. Every reading has as many blanks, so they cost nothing.
-fn Rows.cost(self, top: Link, bottom: Link) -> Cost? {
+fn Search.cost(self, top: Link, bottom: Link) -> Cost? {
   if top.written is none and bottom.expected is none { return none }
   (some(written), some(expected)) = (top.written, bottom.expected) else return Cost {}
 
@@ -152,7 +111,7 @@ fn Rows.cost(self, top: Link, bottom: Link) -> Cost? {
   Cost { misspellings: 1, mistakes: 1, changes }
 }
 
-fn Rows.move_cost(self) -> Cost { Cost { points: @prices?.order else 0, mistakes: 1 } }
+fn Search.move_cost(self) -> Cost { Cost { points: @prices?.order else 0, mistakes: 1 } }
 
 // Reads the columns from one of these to the other. What's on top of `from` stands for what's at
 // the bottom of `to`, and the rest close up. If the two are the same, that's one word in its place.
@@ -171,38 +130,38 @@ fn offer(edit best: Stretch?, stretch: Stretch) {
   best = stretch
 }
 
-fn Rows.best_partners(self, current: [Size?]) -> List<Size?> {
+fn Search.best_partners(self, rows: Rows) -> List<Size?> {
   // For each number of columns, the best reading of that many.
-  var best = List<Stretch?>.filled(@top.size + 1, none)
+  var best = List<Stretch?>.filled(rows.size() + 1, none)
   best[0] = Stretch { start: 0, shift: none, total: Cost {} }
   var kept_until: Size = 0, loose_until: Size = 0
-  for start in 0..@top.size {
+  for start in 0..rows.size() {
     so_far = best[start]?.total else continue
     if start == kept_until {
-      (end, cost) = @kept_stretch(start)
+      (end, cost) = @kept_stretch(rows, start)
       offer(edit best[end], Stretch { start, shift: none, total: so_far.plus(cost) })
       kept_until = end
     }
 
-    if @cost(@top[start], @bottom[start]) is some(cost) {
+    if @cost(rows.top[start], rows.bottom[start]) is some(cost) {
       shift = Shift { from: start, to: start }
       offer(edit best[start + 1], Stretch { start, shift, total: so_far.plus(cost) })
     }
 
     // A move that stays inside a run of omitted words, or of extra words, changes nothing.
-    if loose_until <= start { loose_until = @end_of_loose_run(start) }
+    if loose_until <= start { loose_until = rows.end_of_loose_run(start) }
     for is_forward in [true, false] {
-      @offer_moves(edit best, start, loose_until, so_far, is_forward)
+      @offer_moves(edit best, rows, start, loose_until, so_far, is_forward)
     }
   }
 
-  var partners = copy current, end: Size = @top.size
+  var partners = copy @pairing.expected_for, end: Size = rows.size()
   while end > 0 {
     stretch = best[end] else panic("each stretch starts where a reading ends")
     if stretch.shift is some(shift) {
       for at in stretch.start..end {
-        written = @top[at].written else continue
-        partners[written] = @bottom[shift.bottom_for(at)].expected
+        written = rows.top[at].written else continue
+        partners[written] = rows.bottom[shift.bottom_for(at)].expected
       }
     }
 
@@ -213,14 +172,14 @@ fn Rows.best_partners(self, current: [Size?]) -> List<Size?> {
 }
 
 // The end of the shortest stretch from `start` that no link leaves, and what it costs as it is.
-fn Rows.kept_stretch(self, start: Size) -> (Size, Cost) {
+fn Search.kept_stretch(self, rows: Rows, start: Size) -> (Size, Cost) {
   var total = Cost {}, unmatched = Set<Link>(), end = start
   while end == start or not unmatched.is_empty() {
-    link = @top[end]
+    link = rows.top[end]
     total = total.plus(@cost(link, link) else panic("a word may keep its partner"))
     if link.is_moved { total = total.plus(@move_cost()) }
-    if link != @bottom[end] {
-      for seen in [link, @bottom[end]] {
+    if link != rows.bottom[end] {
+      for seen in [link, rows.bottom[end]] {
         if not unmatched.swap_remove(seen) { unmatched.add(seen) }
       }
     }
@@ -231,31 +190,20 @@ fn Rows.kept_stretch(self, start: Size) -> (Size, Cost) {
   (end, total)
 }
 
-// Any other column is a run by itself.
-fn Rows.end_of_loose_run(self, start: Size) -> Size {
-  var end = start + 1
-  if @blanks_at(start) is (false, false) | (true, true) { return end }
-  while end < @top.size and @blanks_at(end) == @blanks_at(start) { end += 1 }
-  end
-}
-
-fn Rows.blanks_at(self, at: Size) -> (Bool, Bool) {
-  (@top[at].written is none, @bottom[at].expected is none)
-}
-
 // Tries as one move each stretch from `start` to a column that's `nearest` or later. The learner's
 // word has to go forward to undo it, or else back.
-fn Rows.offer_moves(
+fn Search.offer_moves(
   self,
   edit best: [Stretch?],
+  rows: Rows,
   start: Size,
   nearest: Size,
   so_far: Cost,
   is_forward: Bool,
 ) {
   var passed = so_far, has_passed_a_word = false
-  var in_place = @cost(@top[start], @bottom[start]).map(cost => so_far.plus(cost))
-  for last in nearest..@top.size {
+  var in_place = @cost(rows.top[start], rows.bottom[start]).map(cost => so_far.plus(cost))
+  for last in nearest..rows.size() {
     shift = if is_forward {
       Shift { from: start, to: last }
     } else {
@@ -263,14 +211,14 @@ fn Rows.offer_moves(
     }
 
     at = if is_forward { last } else { last - 1 }
-    (top, bottom) = (@top[at], @bottom[shift.bottom_for(at)])
+    (top, bottom) = (rows.top[at], rows.bottom[shift.bottom_for(at)])
     passed = passed.plus(@cost(top, bottom) else return)
     if are_words(top, bottom) { has_passed_a_word = true }
     if in_place is some(before) {
-      in_place = @cost(@top[last], @bottom[last]).map(cost => before.plus(cost))
+      in_place = @cost(rows.top[last], rows.bottom[last]).map(cost => before.plus(cost))
     }
 
-    (from, to) = (@top[shift.from], @bottom[shift.to])
+    (from, to) = (rows.top[shift.from], rows.bottom[shift.to])
     var total = passed.plus(@cost(from, to) else continue)
     if has_passed_a_word and are_words(from, to) {
       total = total.plus(@move_cost())
