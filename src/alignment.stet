@@ -1,7 +1,7 @@
 // Decides which word of the answer each written word stands for.
 part second_reading, proofs/alignment
 
-import ./copies { Prices, choose_copies }
+import ./copies { Cost, Judge, choose_copies }
 import ./likeness { Likeness, likeness_of }
 import ./line_up { Pair, gain_of, is_line_up, line_up, runs_forward, total_of }
 import ./pairing { Pairing }
@@ -114,12 +114,17 @@ pub fn align(written: [Word], expected: [Word]) -> Pairing {
 }
 
 // Lets capitals decide which copy of a repeated word has moved, or is omitted or extra.
-pub fn realign(written: [Word], expected: [Word], partners: [Size?], prices: Prices) -> Pairing {
+pub fn realign<J: Judge>(
+  written: [Word],
+  expected: [Word],
+  partners: [Size?],
+  take judge: J,
+) -> Pairing {
   proved require partners.size == written.size
 
   claim is_complete(result, written, expected)
 
-  var pairing = choose_copies(written, expected, Pairing.of(partners, expected.size), prices)
+  var pairing = choose_copies(written, expected, Pairing.of(partners, expected.size), judge)
   Texts { written, expected }.pair_moves(edit pairing, places: List<Size>.filled(written.size, 0))
   pairing
 }

@@ -4,55 +4,59 @@
 // This search can. It writes the two texts in rows, and cuts those into stretches. Each stretch
 // keeps its partners, or is read as one word or blank that has moved from one end to the other. So
 // it finds the cheapest reading of any text that has only one word out of place.
-import ./capitals { has_wrong_capitals }
 import ./line_up { Pair }
 import ./pairing { Pairing }
 import ./rows { Link, Rows }
-import ./scoring { Amount, Points }
 import ./words { Word }
 
-// The two penalties that are weighed against each other when capitals count.
-pub data Prices { capital: Amount, order: Amount }
-
-// Each field outranks all those below it.
-data Cost {
+// What's wrong in a reading of some words, apart from those that are omitted or extra. Every
+// reading has as many of those.
+pub data Cost {
   misspellings: Int = 0,
-  accents: Int = 0,    // These two are counted only with prices, so that no capital is traded for
-  points: Points = 0,  // an accent.
-  mistakes: Int = 0,
-  changes: Int = 0,  // The new pairs, so that a tie changes nothing.
+  accents: Int = 0,
+  capitals: Int = 0,
+  moves: Int = 0,
+  changes: Int = 0,  // The new pairs. They aren't mistakes, but a tie should change nothing.
 }
 
-Cost is Ordered
+pub fn Cost.mistakes(self) -> Int { @misspellings + @accents + @capitals + @moves }
 
 fn Cost.plus(self, other: Cost) -> Cost {
   Cost {
     misspellings: @misspellings + other.misspellings,
     accents: @accents + other.accents,
-    points: @points + other.points,
-    mistakes: @mistakes + other.mistakes,
+    capitals: @capitals + other.capitals,
+    moves: @moves + other.moves,
     changes: @changes + other.changes,
   }
 }
 
-// What it comes to whatever the prices are.
-fn Cost.counts(self) -> (Int, Int, Int) { (@misspellings, @accents, @mistakes) }
+// The search only counts. Its caller says which of two readings is the better.
+pub trait Judge {
+  // The two words have the same letters.
+  charges_capitals(self, written: [Word], expected: [Word], pair: Pair) -> Bool
+
+  is_cheaper(self, one: Cost, other: Cost) -> Bool
+
+  // The same question without any prices, or any regard for what has changed.
+  has_less_wrong(self, one: Cost, other: Cost) -> Bool
+}
 
 // How many words a short move may go past.
 const short_move = 10
 
-// The best that the search can make of the pairing. Capitals have a say only if there are prices.
-pub fn choose_copies(
+// The best that the search can make of the pairing.
+pub fn choose_copies<J: Judge>(
   written: [Word],
   expected: [Word],
   take first: Pairing,
-  prices: Prices? = none,
+  take judge: J,
 ) -> Pairing {
   claim result.expected_for.size == first.expected_for.size
     and result.written_for.size == first.written_for.size
 
   in_order = first.in_order()
-  var search = Search { written, expected, prices, pairing: first, in_order }
+  var search = Search { written, expected, judge, pairing: first, in_order }
   whole = search.rows(reach: expected.size)
   search.improve(whole)
 
@@ -67,10 +71,10 @@ pub fn choose_copies(
   search.pairing
 }
 
-type Search {
+type Search<J: Judge> {
   written: [Word],
   expected: [Word],
-  prices: Prices?,
+  judge: J,
   pairing: Pairing,      // The best so far.
   in_order: List<Pair>,  // Its pairs that haven't moved, which are slow to find.
 }
@@ -88,7 +92,7 @@ fn Search.improve(edit self, rows: Rows) {
 }
 
 // What it costs for the word on top to stand for the one at the bottom, if it may. That has to have
-// its own letters or its partner's. Every reading has as many blanks, so they cost nothing.
+// its own letters or its partner's. A blank costs nothing.
 fn Search.cost(self, top: Link, bottom: Link) -> Cost? {
   if top.written is none and bottom.expected is none { return none }
   (some(written), some(expected)) = (top.written, bottom.expected) else return Cost {}
@@ -96,22 +100,18 @@ fn Search.cost(self, top: Link, bottom: Link) -> Cost? {
   changes = Int(top != bottom)
   (word, right) = (@written[written], @expected[expected])
   if word.letters == right.letters {
-    accents = Int(word.spelling != right.spelling)
-    prices = @prices else return Cost { mistakes: accents, changes }
-    capitals = Int(has_wrong_capitals(@written, @expected, Pair { written, expected }))
     return Cost {
-      accents,
-      points: prices.capital * capitals,
-      mistakes: accents + capitals,
+      accents: Int(word.spelling != right.spelling),
+      capitals: Int(@judge.charges_capitals(@written, @expected, Pair { written, expected })),
       changes,
     }
   }
 
   if @expected[try top.expected].letters != right.letters { return none }
-  Cost { misspellings: 1, mistakes: 1, changes }
+  Cost { misspellings: 1, changes }
 }
 
-fn Search.move_cost(self) -> Cost { Cost { points: @prices?.order else 0, mistakes: 1 } }
+const one_move = Cost { moves: 1 }
 
 // Reads the columns from one of these to the other. What's on top of `from` stands for what's at
 // the bottom of `to`, and the rest close up. If the two are the same, that's one word in its place.
@@ -125,8 +125,8 @@ fn Shift.bottom_for(self, top: Size) -> Size {
 // keeps its partners.
 data Stretch { start: Size, shift: Shift?, total: Cost }
 
-fn offer(edit best: Stretch?, stretch: Stretch) {
-  if best is some(leader) and leader.total <= stretch.total { return }
+fn Search.offer(self, edit best: Stretch?, stretch: Stretch) {
+  if best is some(leader) and not @judge.is_cheaper(stretch.total, leader.total) { return }
   best = stretch
 }
 
@@ -139,13 +139,13 @@ fn Search.best_partners(self, rows: Rows) -> List<Size?> {
     so_far = best[start]?.total else continue
     if start == kept_until {
       (end, cost) = @kept_stretch(rows, start)
-      offer(edit best[end], Stretch { start, shift: none, total: so_far.plus(cost) })
+      @offer(edit best[end], Stretch { start, shift: none, total: so_far.plus(cost) })
       kept_until = end
     }
 
     if @cost(rows.top[start], rows.bottom[start]) is some(cost) {
       shift = Shift { from: start, to: start }
-      offer(edit best[start + 1], Stretch { start, shift, total: so_far.plus(cost) })
+      @offer(edit best[start + 1], Stretch { start, shift, total: so_far.plus(cost) })
     }
 
     // A move that stays inside a run of omitted words, or of extra words, changes nothing.
@@ -177,7 +177,7 @@ fn Search.kept_stretch(self, rows: Rows, start: Size) -> (Size, Cost) {
   while end == start or not unmatched.is_empty() {
     link = rows.top[end]
     total = total.plus(@cost(link, link) else panic("a word may keep its partner"))
-    if link.is_moved { total = total.plus(@move_cost()) }
+    if link.is_moved { total = total.plus(one_move) }
     if link != rows.bottom[end] {
       for seen in [link, rows.bottom[end]] {
         if not unmatched.swap_remove(seen) { unmatched.add(seen) }
@@ -221,14 +221,20 @@ fn Search.offer_moves(
     (from, to) = (rows.top[shift.from], rows.bottom[shift.to])
     var total = passed.plus(@cost(from, to) else continue)
     if has_passed_a_word and are_words(from, to) {
-      total = total.plus(@move_cost())
-
-      // A move has to explain more than one slip, or "Nous Nous" for "Nous nous" would be one.
-      if in_place is some(unmoved) and unmoved.counts() <= total.counts() { continue }
+      total = total.plus(one_move)
+      if not @is_worth_a_move(total, in_place) { continue }
     }
 
-    offer(edit best[last + 1], Stretch { start, shift, total })
+    @offer(edit best[last + 1], Stretch { start, shift, total })
   }
+}
+
+// The "Nous Nous" rule. Words are read as a move only if that finds less wrong with them than
+// leaving them `in_place` does, however cheap a move is. So "Nous Nous levons" for "Nous nous
+// levons" is one wrong capital, and not a "nous" that has moved to the start, where it may have
+// one.
+fn Search.is_worth_a_move(self, moved: Cost, in_place: Cost?) -> Bool {
+  @judge.has_less_wrong(moved, in_place else return true)
 }
 
 fn are_words(top: Link, bottom: Link) -> Bool {

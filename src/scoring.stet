@@ -2,8 +2,10 @@
 import parallel
 import unicode
 import ./alignment { realign }
-import ./copies { Prices }
+import ./capitals { has_wrong_capitals }
+import ./copies { Cost, Judge }
 import ./key { Key }
+import ./line_up { Pair }
 import ./marking { Kind, Marking, is_sound, mark_pairs, mark_words }
 import ./words {
   Word, exact_copies_are_copies, is_copy, is_exact_but_for_one_move, is_exact_copy,
@@ -130,6 +132,28 @@ fn marking_for(written: [Word], expected: [Word], penalties: Penalties) -> Marki
   chosen = mark_pairs(written, expected, pairing, :charged)
   if chosen.saves_only_capitals(usual) and penalties.prefers(chosen, best) { chosen } else { best }
 }
+
+// The two penalties that are weighed against each other when capitals count. Misspellings and
+// accents outrank them both, so that neither is ever traded for a capital.
+data Prices { capital: Amount, order: Amount }
+
+Prices is Judge {
+  fn charges_capitals(self, written: [Word], expected: [Word], pair: Pair) -> Bool {
+    has_wrong_capitals(written, expected, pair)
+  }
+
+  fn is_cheaper(self, one: Cost, other: Cost) -> Bool {
+    (one.misspellings, one.accents, @points(one), one.mistakes(), one.changes)
+      < (other.misspellings, other.accents, @points(other), other.mistakes(), other.changes)
+  }
+
+  fn has_less_wrong(self, one: Cost, other: Cost) -> Bool {
+    (one.misspellings, one.accents, one.mistakes())
+      < (other.misspellings, other.accents, other.mistakes())
+  }
+}
+
+fn Prices.points(self, cost: Cost) -> Points { @capital * cost.capitals + @order * cost.moves }
 
 // It costs less than the other, or as much with fewer mistakes.
 fn Penalties.prefers(self, marking: Marking, other: Marking) -> Bool {

@@ -23,9 +23,25 @@ fn Texts.reconsider(self, first: Pairing, places: [Size]) -> Pairing {
   if not @has_slips(pairing) { return pairing }
 
   // Both readings favor right words, so they take an "à" without its accent for an "a" if they can.
-  pairing = @or_word_for_word(choose_copies(@written, @expected, pairing))
+  pairing = @or_word_for_word(choose_copies(@written, @expected, pairing, FewestMistakes {}))
   @pair_moves(edit pairing, places)
   pairing
+}
+
+// Knows nothing of capitals or of the teacher's penalties.
+data FewestMistakes {}
+
+FewestMistakes is Judge {
+  fn charges_capitals(self, _written: [Word], _expected: [Word], _pair: Pair) -> Bool { false }
+
+  fn is_cheaper(self, one: Cost, other: Cost) -> Bool {
+    (one.misspellings, one.mistakes(), one.changes)
+      < (other.misspellings, other.mistakes(), other.changes)
+  }
+
+  fn has_less_wrong(self, one: Cost, other: Cost) -> Bool {
+    (one.misspellings, one.mistakes()) < (other.misspellings, other.mistakes())
+  }
 }
 
 // If the learner has all the answer's words but for accents, a search from word for word finds the
@@ -45,7 +61,7 @@ fn Texts.or_word_for_word(self, take pairing: Pairing) -> Pairing {
   if other.spelled == size and other.moves <= 1 { return pairing }
 
   in_place = Pairing.of(List<Size?>.filled_by(size, at => at), size)
-  plain = choose_copies(@written, @expected, in_place)
+  plain = choose_copies(@written, @expected, in_place, FewestMistakes {})
   tally = @tally(plain.expected_for)
   is_better = other.spelled < size or (tally.mistakes, tally.moves) < (other.mistakes, other.moves)
   if tally.spelled == size and is_better { plain } else { pairing }
