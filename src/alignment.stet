@@ -5,7 +5,7 @@ import ./copies { Cost, Judge, choose_copies }
 import ./likeness { Likeness, likeness_of }
 import ./line_up { Pair, gain_of, is_line_up, line_up, runs_forward, total_of }
 import ./pairing { Pairing }
-import ./words { Word, are_same, is_copy, is_within_one_move }
+import ./words { Comparison, Word, are_same, is_copy, is_within_one_move }
 
 // How many words apart two places can be and still count as near each other.
 const nearby = 10
@@ -20,11 +20,11 @@ table weight_of(likeness: Likeness) -> u16 {
   :unlike  => 10
 }
 
-// The learner's words and the answer's.
-type Texts { written: [Word], expected: [Word] }
+// The learner's words and the answer's, and how every pass compares them.
+type Texts { written: [Word], expected: [Word], comparison: Comparison }
 
 fn Texts.likeness(self, pair: Pair) -> Likeness {
-  likeness_of(@written[pair.written], @expected[pair.expected])
+  likeness_of(@written[pair.written], @expected[pair.expected], @comparison)
 }
 
 spec fn Texts.fit(self, pairing: Pairing, places: [Size]) -> Bool {
@@ -46,35 +46,40 @@ spec fn Texts.has_no_loose_twins(self, pairing: Pairing) -> Bool {
 pub spec fn is_complete(pairing: Pairing, written: [Word], expected: [Word]) -> Bool {
   pairing.expected_for.size == written.size
     and pairing.written_for.size == expected.size
-    and Texts { written, expected }.has_no_loose_twins(pairing)
+    and Texts { written, expected, comparison: :any_case }.has_no_loose_twins(pairing)
 }
 
 // Every word on either side has a partner, which is the same word.
-pub spec fn is_flawless(pairing: Pairing, written: [Word], expected: [Word]) -> Bool {
+pub spec fn is_flawless(
+  pairing: Pairing,
+  written: [Word],
+  expected: [Word],
+  comparison: Comparison,
+) -> Bool {
   pairing.expected_for.size == written.size
     and pairing.written_for.size == expected.size
     and (every partner in pairing.written_for { partner is not none })
     and every at, partner in pairing.expected_for {
-      partner is some(position) and are_same(written[at], expected[position])
+      partner is some(position) and are_same(written[at], expected[position], comparison)
     }
 }
 
 // Each pass pairs words that the passes before it left loose, so the surest readings come first.
 // The teacher's penalties play no part: they price the mistakes, and don't decide what they are.
-pub fn align(written: [Word], expected: [Word]) -> Pairing {
-  claim result.expected_for.size == written.size and result.written_for.size == expected.size
-  claim Texts { written, expected }.has_no_loose_twins(result)
-  claim if is_within_one_move(written, expected) {
-    is_flawless(result, written, expected)
-      and result.in_order().size == written.size - if is_copy(written, expected) { 0 } else { 1 }
+pub fn align(written: [Word], expected: [Word], comparison: Comparison) -> Pairing {
+  claim is_complete(result, written, expected)
+  claim if is_within_one_move(written, expected, comparison) {
+    is_flawless(result, written, expected, comparison)
+      and result.in_order().size
+        == written.size - if is_copy(written, expected, comparison) { 0 } else { 1 }
   }
 
-  texts = Texts { written, expected }
+  texts = Texts { written, expected, comparison }
   draft =
     line_up(written.size, expected.size, weight_of(:same), pair => weight_of(texts.likeness(pair)))
 
   // For a text within one move of the answer, the draft pairs every word but the moved one.
-  spec is_nearly_right = is_within_one_move(written, expected)
+  spec is_nearly_right = is_within_one_move(written, expected, comparison)
   prove if is_nearly_right { texts.is_exact(draft) } by {
     draft_is_exact(texts, draft, pair => weight_of(texts.likeness(pair)))
   }
@@ -98,7 +103,7 @@ pub fn align(written: [Word], expected: [Word]) -> Pairing {
 
   // The later passes had nothing left to change.
   prove if is_nearly_right {
-    is_flawless(pairing, written, expected)
+    is_flawless(pairing, written, expected, comparison)
       and pairing.has_in_order(draft)
       and every run: List<Pair> {
         if pairing.has_in_order(run) { run.size <= draft.size }
@@ -106,7 +111,7 @@ pub fn align(written: [Word], expected: [Word]) -> Pairing {
   } by {
     prove pairing.builds_on(before)
     prove pairing.has_in_order(draft)
-    prove is_flawless(pairing, written, expected)
+    prove is_flawless(pairing, written, expected, comparison)
     order_is_best(texts, draft, pairing)
   }
 
@@ -125,7 +130,10 @@ pub fn realign<J: Judge>(
   claim is_complete(result, written, expected)
 
   var pairing = choose_copies(written, expected, Pairing.of(partners, expected.size), judge)
-  Texts { written, expected }.pair_moves(edit pairing, places: List<Size>.filled(written.size, 0))
+  Texts { written, expected, comparison: :any_case }.pair_moves(
+    edit pairing,
+    places: List<Size>.filled(written.size, 0),
+  )
   pairing
 }
 
@@ -256,7 +264,11 @@ const partner_weight: u16 = 1001
 fn Texts.weight_as_copy(self, pairing: Pairing, pair: Pair) -> u16 {
   partner = pairing.expected_for[pair.written] else return 0
   if partner == pair.expected { return partner_weight }
-  if @expected[partner].is_same_as(@expected[pair.expected]) { partner_weight - 1 } else { 0 }
+  if @expected[partner].is_same_as(@expected[pair.expected], @comparison) {
+    partner_weight - 1
+  } else {
+    0
+  }
 }
 
 // The two words aren't a pair with this likeness that's still waiting to be made.
@@ -264,7 +276,7 @@ spec fn Texts.is_settled(self, pairing: Pairing, i: Int, j: Int, wanted: Likenes
   pairing.expected_for[i] is not none
     or pairing.written_for[j] is not none
     or (wanted.has_same_letters() and @written[i].letters != @expected[j].letters)
-    or likeness_of(@written[i], @expected[j]) != wanted
+    or likeness_of(@written[i], @expected[j], @comparison) != wanted
 }
 
 // Pairs loose words that have the given likeness, in any order, starting with the shortest moves.

@@ -12,7 +12,9 @@ test "readings are compared by what they would be charged" (
   answer: List<Sample>,
 ) {
   (written, expected) = (words_of(text), words_of(answer))
-  tally = Texts { written, expected }.tally(align(written, expected).expected_for)
+  tally = Texts { written, expected, comparison: :any_case }.tally(
+    align(written, expected, :any_case).expected_for
+  )
   marking = mark_words(written, expected)
   expect tally.mistakes == Kind.all.sum(kind => Int(marking.count(kind)))
   expect tally.moves == marking.count(:order)

@@ -1,22 +1,22 @@
 // How much one word looks like another.
-import ./words { Word, are_same }
+import ./words { Comparison, Word, are_same }
 
 // The cases run from the most alike to the least.
 pub type Likeness =
   | same     // Spelled the same, with the same accents.
-  | accents  // Only the accents differ.
+  | accents  // Only the accents differ, or the capitals where those are compared.
   | close    // Fewer than half of the letters are wrong.
   | halfway  // Half of the letters are wrong, as in "le" and "la".
   | unlike
 
 pub fn Likeness.has_same_letters(self) -> Bool { self is :same | :accents }
 
-pub fn likeness_of(one: Word, other: Word) -> Likeness {
+pub fn likeness_of(one: Word, other: Word, comparison: Comparison) -> Likeness {
   claim result.has_same_letters() == (one.letters == other.letters)
-  claim (result == :same) == are_same(one, other)
+  claim (result == :same) == are_same(one, other, comparison)
 
   if one.letters == other.letters {
-    return if one.spelling == other.spelling { :same } else { :accents }
+    return if one.is_same_as(other, comparison) { :same } else { :accents }
   }
 
   longer = max(one.letters.size, other.letters.size)

@@ -1,7 +1,7 @@
 import ./words { read_passage }
 
 fn compare(one: Str, other: Str) -> Likeness {
-  likeness_of(read_passage(one).words[0], read_passage(other).words[0])
+  likeness_of(read_passage(one).words[0], read_passage(other).words[0], :any_case)
 }
 
 expect compare("Été", "e\u{301}te\u{301}") == :same

@@ -5,18 +5,12 @@ import ./alignment { align, is_complete, is_flawless }
 import ./capitals { has_wrong_capitals }
 import ./line_up { Pair, is_line_up, runs_forward }
 import ./pairing { Pairing }
-import ./words {
-  Word, are_identical, are_same, is_copy, is_exact_but_for_one_move, is_exact_copy,
-  is_within_one_move, spells_capitals_of,
-}
+import ./words { Comparison, Word, is_copy, is_within_one_move }
 
 pub type Kind = spelling | accent | capital | omitted | extra | order
 
-// What say capitals have in a marking.
-pub type Capitals =
-  | ignored
-  | charged  // Wrong ones are mistakes.
-  | matched  // They also help to decide which word of the answer a written word stands for.
+// Whether wrong capitals are mistakes.
+pub type Capitals = ignored | charged
 
 // What's wrong with the way that a word is written.
 pub type Slip = spelling | accent
@@ -85,7 +79,7 @@ pub fn mark_pairs(
   claim every at, mark in result.marks {
     if mark is :paired(partner) {
       partner.pays_capitals
-        == (capitals != :ignored
+        == (capitals == :charged
           and written[at].letters == expected[partner.expected].letters
           and has_wrong_capitals(written, expected, Pair {
             written: at,
@@ -135,41 +129,38 @@ pub spec fn is_sound(
   }
 }
 
-pub fn mark_words(written: [Word], expected: [Word], capitals: Capitals = :ignored) -> Marking {
+// `comparison` decides how the words are lined up, and `capitals` what they're then charged for.
+pub fn mark_words(
+  written: [Word],
+  expected: [Word],
+  capitals: Capitals = :ignored,
+  comparison: Comparison = :any_case,
+) -> Marking {
   claim result.marks.size == written.size and is_sound(result, written, expected, capitals)
   claim if capitals == :ignored { result.count(:capital) == 0 }
 
   // A copy of the answer has no mistakes, except in its capitals.
-  claim if capitals != :matched and is_copy(written, expected) {
+  claim if is_copy(written, expected, comparison) {
     every kind: Kind { kind == :capital or result.count(kind) == 0 }
   }
 
   // Moving one word, however far and whatever words are repeated, is one mistake of order.
-  claim if capitals != :matched
-      and is_within_one_move(written, expected)
-      and not is_copy(written, expected) {
+  claim if is_within_one_move(written, expected, comparison)
+      and not is_copy(written, expected, comparison) {
     every kind: Kind {
       kind == :capital or result.count(kind) == if kind == :order { 1 } else { 0 }
     }
   }
 
-  // Both hold for capitals too, once they're matched.
-  claim if capitals == :matched and is_exact_but_for_one_move(written, expected) {
-    every kind: Kind {
-      result.count(kind)
-        == if kind == :order and not is_exact_copy(written, expected) { 1 } else { 0 }
-    }
+  // Neither has wrong capitals, if those were compared too.
+  claim if comparison == :same_case and is_within_one_move(written, expected, comparison) {
+    result.count(:capital) == 0
   }
 
-  pairing = if capitals == :matched {
-    align_by_capitals(written, expected)
-  } else {
-    align(written, expected)
-  }
-
+  pairing = align(written, expected, comparison)
   marking = mark_pairs(written, expected, pairing, capitals)
 
-  prove if is_flawless(pairing, written, expected) {
+  prove if is_flawless(pairing, written, expected, comparison) {
     every kind: Kind {
       kind == :capital
         or marking.count(kind)
@@ -180,45 +171,13 @@ pub fn mark_words(written: [Word], expected: [Word], capitals: Capitals = :ignor
     only_order_is_charged(marking.marks)
   }
 
-  prove if capitals == :matched and is_exact_but_for_one_move(written, expected) {
+  prove if comparison == :same_case and is_within_one_move(written, expected, comparison) {
     marking.count(:capital) == 0
   } by {
     prove every mark in marking.marks { not mark.is_charged_for(:capital) }
   }
 
   marking
-}
-
-// A word with other capitals is as poor a match here as one with other accents.
-fn align_by_capitals(written: [Word], expected: [Word]) -> Pairing {
-  claim result.expected_for.size == written.size and result.written_for.size == expected.size
-  claim every i in 0..written.size, j in 0..expected.size {
-    if result.expected_for[i] is none and result.written_for[j] is none {
-      written[i].letters != expected[j].letters
-    }
-  }
-
-  claim if is_exact_but_for_one_move(written, expected) {
-    is_flawless(result, written, expected)
-      and (every at, partner in result.expected_for {
-        partner is some(position) and written[at].capitals == expected[position].capitals
-      })
-      and result.in_order().size
-        == written.size - if is_exact_copy(written, expected) { 0 } else { 1 }
-  }
-
-  spelled = written.map(word => word.with_capitals_spelled())
-  right = expected.map(word => word.with_capitals_spelled())
-
-  // Two words are now the same just if they had the same capitals too.
-  prove every i in 0..written.size, j in 0..expected.size {
-    are_same(spelled[i], right[j]) == are_identical(written[i], expected[j])
-  } by {
-    spelling_tells_capitals(spelled[i], written[i], right[j], expected[j])
-  }
-
-  proof moves_carry_over(spelled, written, right, expected)
-  align(spelled, right)
 }
 
 fn marks_for(
@@ -240,7 +199,7 @@ fn marks_for(
       :paired(partner) => pairing.expected_for[at] == partner.expected
         and partner.slip == slip_in(written[at], expected[partner.expected])
         and partner.pays_capitals
-          == (capitals != :ignored
+          == (capitals == :charged
             and partner.slip != :spelling
             and has_wrong_capitals(written, expected, Pair {
               written: at,
@@ -259,7 +218,7 @@ fn marks_for(
     :paired(Partner {
       expected: position,
       slip,
-      pays_capitals: capitals != :ignored
+      pays_capitals: capitals == :charged
         and slip != :spelling
         and has_wrong_capitals(written, expected, pair),
       is_moved: not in_order.has(pair),

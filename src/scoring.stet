@@ -8,8 +8,8 @@ import ./key { Key }
 import ./line_up { Pair }
 import ./marking { Kind, Marking, is_sound, mark_pairs, mark_words }
 import ./words {
-  Word, exact_copies_are_copies, is_copy, is_exact_but_for_one_move, is_exact_copy,
-  is_within_one_move, read_passage, with_plain_line_ends,
+  Comparison, Word, exact_copies_are_copies, is_copy, is_within_one_move, read_passage,
+  with_plain_line_ends,
 }
 
 pub type Points = Decimal(2)
@@ -83,17 +83,16 @@ pub data Assessment { answer: Answer, marking: Marking, lost: Points }
 // Writing an accepted answer costs nothing, and moving one of its words costs one penalty at most.
 spec fn is_fair(lost: Points, written: [Word], accepted: [Word], penalties: Penalties) -> Bool {
   if penalties.accepts(written, accepted) { return lost <= 0 }
-  if penalties.accepts_but_for_one_move(written, accepted) { lost <= penalties.order }
+  if is_within_one_move(written, accepted, penalties.comparison()) { lost <= penalties.order }
 }
 
 // The text is the answer, with its capitals if they count.
 pub spec fn Penalties.accepts(self, written: [Word], accepted: [Word]) -> Bool {
-  if @capital is none { is_copy(written, accepted) } else { is_exact_copy(written, accepted) }
+  is_copy(written, accepted, @comparison())
 }
 
-spec fn Penalties.accepts_but_for_one_move(self, written: [Word], accepted: [Word]) -> Bool {
-  if @capital is none { return is_within_one_move(written, accepted) }
-  is_exact_but_for_one_move(written, accepted)
+spec fn Penalties.comparison(self) -> Comparison {
+  if @capital is none { :any_case } else { :same_case }
 }
 
 // The usual line-up can't tell "Der" from "der", so when one of them is moved, omitted or extra it
@@ -103,9 +102,7 @@ fn marking_for(written: [Word], expected: [Word], penalties: Penalties) -> Marki
   claim result.marks.size == written.size
   claim is_fair(penalties.total(result), written, expected, penalties)
   claim if penalties.capital is none { result == mark_words(written, expected, :ignored) }
-  claim if penalties.capital is not none {
-    is_sound(result, written, expected, :charged) or is_sound(result, written, expected, :matched)
-  }
+  claim if penalties.capital is not none { is_sound(result, written, expected, :charged) }
 
   // Those tries never cost the learner anything.
   claim if penalties.capital is not none {
@@ -118,12 +115,12 @@ fn marking_for(written: [Word], expected: [Word], penalties: Penalties) -> Marki
   usual = mark_words(written, expected, :charged)
   if usual.count(:capital) == 0 { return usual }
 
-  matched = mark_words(written, expected, :matched)
+  matched = mark_words(written, expected, :charged, :same_case)
   is_better = matched.differs_only_by_moves(usual) and penalties.prefers(matched, usual)
-  prove if is_exact_but_for_one_move(written, expected) {
+  prove if is_within_one_move(written, expected, :same_case) {
     matched.differs_only_by_moves(usual)
       and penalties.total(matched)
-        == if is_exact_copy(written, expected) { 0 } else { penalties.order }
+        == if is_copy(written, expected, :same_case) { 0 } else { penalties.order }
   }
 
   best = if is_better { matched } else { usual }

@@ -10,7 +10,8 @@ fn Texts.reconsider(self, first: Pairing, places: [Size]) -> Pairing {
   proved require @fit(first, places) and @has_no_loose_twins(first)
 
   claim @fit(result, places) and @has_no_loose_twins(result)
-  claim if is_flawless(first, @written, @expected) and first.in_order().size >= @written.size - 1 {
+  claim if is_flawless(first, @written, @expected, @comparison)
+      and first.in_order().size >= @written.size - 1 {
     result == first
   }
 
@@ -23,16 +24,23 @@ fn Texts.reconsider(self, first: Pairing, places: [Size]) -> Pairing {
   if not @has_slips(pairing) { return pairing }
 
   // Both readings favor right words, so they take an "à" without its accent for an "a" if they can.
-  pairing = @or_word_for_word(choose_copies(@written, @expected, pairing, FewestMistakes {}))
+  pairing = @or_word_for_word(choose_copies(@written, @expected, pairing, FewestMistakes {
+    comparison: @comparison,
+  }))
+
   @pair_moves(edit pairing, places)
   pairing
 }
 
-// Knows nothing of capitals or of the teacher's penalties.
-data FewestMistakes {}
+// Knows nothing of the teacher's penalties.
+data FewestMistakes { comparison: Comparison }
 
 FewestMistakes is Judge {
-  fn charges_capitals(self, _written: [Word], _expected: [Word], _pair: Pair) -> Bool { false }
+  // A word that differs from its partner is one mistake, as it is in a Tally.
+  fn charges_capitals(self, written: [Word], expected: [Word], pair: Pair) -> Bool {
+    (word, right) = (written[pair.written], expected[pair.expected])
+    word.spelling == right.spelling and not word.is_same_as(right, @comparison)
+  }
 
   fn is_cheaper(self, one: Cost, other: Cost) -> Bool {
     (one.misspellings, one.mistakes(), one.changes)
@@ -61,7 +69,7 @@ fn Texts.or_word_for_word(self, take pairing: Pairing) -> Pairing {
   if other.spelled == size and other.moves <= 1 { return pairing }
 
   in_place = Pairing.of(List<Size?>.filled_by(size, at => at), size)
-  plain = choose_copies(@written, @expected, in_place, FewestMistakes {})
+  plain = choose_copies(@written, @expected, in_place, FewestMistakes { comparison: @comparison })
   tally = @tally(plain.expected_for)
   is_better = other.spelled < size or (tally.mistakes, tally.moves) < (other.mistakes, other.moves)
   if tally.spelled == size and is_better { plain } else { pairing }
@@ -162,5 +170,5 @@ fn Texts.has_slips(self, pairing: Pairing) -> Bool {
 }
 
 fn Texts.is_right(self, pair: Pair) -> Bool {
-  @written[pair.written].is_same_as(@expected[pair.expected])
+  @written[pair.written].is_same_as(@expected[pair.expected], @comparison)
 }

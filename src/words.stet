@@ -11,11 +11,10 @@ pub data Word {
 }
 
 // The second half of an Œ has no size of its own.
-pub table Case | sign: Char {
-  small        | 'a'
-  capital      | 'A'
-  either       | '?'
-}
+pub type Case = small | capital | either
+
+// Whether two words need the same capitals to count as the same word.
+pub type Comparison = any_case | same_case
 
 pub data Passage { words: List<Word>, ending: Text }
 
@@ -24,42 +23,31 @@ pub fn read_passage(text: Str) -> Passage { split(unicode.nfd(text)) }
 // A line may end with LF, CR LF or CR.
 pub fn with_plain_line_ends(text: Str) -> Text { text.replace("\r\n", "\n").replace("\r", "\n") }
 
-pub spec fn are_same(one: Word, other: Word) -> Bool {
-  one.letters == other.letters and one.spelling == other.spelling
+pub spec fn are_same(one: Word, other: Word, comparison: Comparison) -> Bool {
+  one.letters == other.letters
+    and one.spelling == other.spelling
+    and (comparison == :any_case or one.capitals == other.capitals)
 }
 
-// The same words in the same order. Capitals and punctuation may differ.
-pub spec fn is_copy(written: [Word], expected: [Word]) -> Bool {
-  written.size == expected.size and every at, word in written { are_same(word, expected[at]) }
+// The same words in the same order. Punctuation may differ.
+pub spec fn is_copy(written: [Word], expected: [Word], comparison: Comparison) -> Bool {
+  written.size == expected.size
+    and every at, word in written { are_same(word, expected[at], comparison) }
 }
 
 // It's a copy, or would be if one word were put back in its place.
-pub spec fn is_within_one_move(written: [Word], expected: [Word]) -> Bool {
-  is_copy(written, expected) or any to in 0..written.size, from in 0..expected.size {
-    are_same(written[to], expected[from]) and is_copy(written.without(to), expected.without(from))
-  }
-}
-
-pub spec fn are_identical(one: Word, other: Word) -> Bool {
-  are_same(one, other) and one.capitals == other.capitals
-}
-
-// A copy that has the same capitals too.
-pub spec fn is_exact_copy(written: [Word], expected: [Word]) -> Bool {
-  written.size == expected.size and every at, word in written { are_identical(word, expected[at]) }
-}
-
-// It's an exact copy, or would be if one word were put back in its place.
-pub spec fn is_exact_but_for_one_move(written: [Word], expected: [Word]) -> Bool {
-  is_exact_copy(written, expected) or any to in 0..written.size, from in 0..expected.size {
-    are_identical(written[to], expected[from])
-      and is_exact_copy(written.without(to), expected.without(from))
+pub spec fn is_within_one_move(written: [Word], expected: [Word], comparison: Comparison) -> Bool {
+  is_copy(written, expected, comparison) or any to in 0..written.size, from in 0..expected.size {
+    are_same(written[to], expected[from], comparison)
+      and is_copy(written.without(to), expected.without(from), comparison)
   }
 }
 
 pub proof fn exact_copies_are_copies(written: [Word], expected: [Word]) {
-  claim if is_exact_copy(written, expected) { is_copy(written, expected) }
-  claim if is_exact_but_for_one_move(written, expected) { is_within_one_move(written, expected) }
+  claim if is_copy(written, expected, :same_case) { is_copy(written, expected, :any_case) }
+  claim if is_within_one_move(written, expected, :same_case) {
+    is_within_one_move(written, expected, :any_case)
+  }
 }
 
 // Texts that Unicode calls equivalent are read as the very same words, so nothing that comes later
@@ -298,29 +286,10 @@ table base_letter(c: Char) -> Char {
 // The word as a correction names it.
 pub fn Word.name(self) -> Text { without_quotes(@shown) }
 
-// Capitals and punctuation aside, there's no difference between the two.
-pub fn Word.is_same_as(self, other: Word) -> Bool {
-  @letters == other.letters and @spelling == other.spelling
-}
-
-// Its spelling is a sign for the size of each of the word's letters, a space, and the word's own
-// spelling.
-pub spec fn spells_capitals_of(spelled: Word, word: Word) -> Bool {
-  size = word.capitals.size
-  spelled.letters == word.letters
-    and spelled.spelling.size > size
-    and (every at, case in word.capitals { spelled.spelling[at] == case.sign })
-    and spelled.spelling[size] == ' '
-    and spelled.spelling[size + 1..] == word.spelling
-}
-
-// With its capitals as part of its spelling, a word differs from its copies of other sizes as it
-// would by an accent.
-pub fn Word.with_capitals_spelled(self) -> Word {
-  claim spells_capitals_of(result, self)
-
-  sizes: List<Char> = @capitals.map(case => case.sign)
-  Word { ..self, spelling: sizes + [' '] + @spelling }
+pub fn Word.is_same_as(self, other: Word, comparison: Comparison) -> Bool {
+  @letters == other.letters
+    and @spelling == other.spelling
+    and (comparison == :any_case or @capitals == other.capitals)
 }
 
 pub fn Word.has_other_script(self) -> Bool {

@@ -6,7 +6,7 @@ part of alignment
 spec fn Texts.has_same_words(self, pair: Pair) -> Bool {
   pair.written < @written.size
     and pair.expected < @expected.size
-    and are_same(@written[pair.written], @expected[pair.expected])
+    and are_same(@written[pair.written], @expected[pair.expected], @comparison)
 }
 
 // A line-up that pairs each word with the same word.
@@ -23,14 +23,14 @@ spec fn Texts.has_no_longer_match(self, size: Int) -> Bool {
 spec fn Texts.is_exact(self, draft: [Pair]) -> Bool {
   @is_match(draft)
     and @has_no_longer_match(draft.size)
-    and is_within_one_move(@written, @expected)
+    and is_within_one_move(@written, @expected, @comparison)
     and @written.size == @expected.size
-    and draft.size == @written.size - if is_copy(@written, @expected) { 0 } else { 1 }
+    and draft.size == @written.size - if is_copy(@written, @expected, @comparison) { 0 } else { 1 }
 }
 
 // No later pass can improve on it.
 spec fn Texts.is_finished(self, pairing: Pairing) -> Bool {
-  is_flawless(pairing, @written, @expected) and every other: List<Pair> {
+  is_flawless(pairing, @written, @expected, @comparison) and every other: List<Pair> {
     if @is_match(other) {
       any run: List<Pair> { pairing.has_in_order(run) and other.size <= run.size }
     }
@@ -106,36 +106,41 @@ proof fn shape_of(pairs: [Pair], n: Int) {
   }
 }
 
-spec fn copies_of(word: Word, words: [Word]) -> Int { words.count(other => are_same(other, word)) }
+spec fn copies_of(word: Word, words: [Word], comparison: Comparison) -> Int {
+  words.count(other => are_same(other, word, comparison))
+}
 
-proof fn copy_has_as_many(word: Word, written: [Word], expected: [Word]) {
-  require is_copy(written, expected)
+proof fn copy_has_as_many(word: Word, written: [Word], expected: [Word], comparison: Comparison) {
+  require is_copy(written, expected, comparison)
   decreases written.size
 
-  claim copies_of(word, written) == copies_of(word, expected)
+  claim copies_of(word, written, comparison) == copies_of(word, expected, comparison)
 
-  if written.size > 0 { copy_has_as_many(word, written[1..], expected[1..]) }
+  if written.size > 0 {
+    copy_has_as_many(word, written[1..], expected[1..], comparison)
+  }
 }
 
 // A move doesn't change how many copies of a word there are. So if all the other words match up,
 // the last two do too.
-proof fn last_two_match(written: [Word], expected: [Word], i: Int, j: Int) {
-  require is_within_one_move(written, expected), 0 <= i < written.size, 0 <= j < expected.size
-  require is_copy(written.without(i), expected.without(j))
+proof fn last_two_match(written: [Word], expected: [Word], comparison: Comparison, i: Int, j: Int) {
+  require is_within_one_move(written, expected, comparison)
+  require 0 <= i < written.size, 0 <= j < expected.size
+  require is_copy(written.without(i), expected.without(j), comparison)
 
-  claim are_same(written[i], expected[j])
+  claim are_same(written[i], expected[j], comparison)
 
   word = written[i]
   prove every to in 0..written.size, from in 0..expected.size {
-    if are_same(written[to], expected[from])
-        and is_copy(written.without(to), expected.without(from)) {
-      copies_of(word, written) == copies_of(word, expected)
+    if are_same(written[to], expected[from], comparison)
+        and is_copy(written.without(to), expected.without(from), comparison) {
+      copies_of(word, written, comparison) == copies_of(word, expected, comparison)
     }
   } by {
-    copy_has_as_many(word, written.without(to), expected.without(from))
+    copy_has_as_many(word, written.without(to), expected.without(from), comparison)
   }
 
-  copy_has_as_many(word, written.without(i), expected.without(j))
+  copy_has_as_many(word, written.without(i), expected.without(j), comparison)
 }
 
 // The weights that the draft is made with.
@@ -166,22 +171,26 @@ proof fn total_counts_flaws(texts: Texts, pairs: [Pair], weight: fn(Pair) -> u16
 
 // The words that haven't moved are a match.
 proof fn has_long_match(texts: Texts, size: Int) {
-  require is_within_one_move(texts.written, texts.expected), texts.has_no_longer_match(size)
+  require is_within_one_move(texts.written, texts.expected, texts.comparison),
+    texts.has_no_longer_match(size)
 
   claim texts.written.size == texts.expected.size
-  claim size >= texts.written.size - if is_copy(texts.written, texts.expected) { 0 } else { 1 }
+  claim size
+    >= texts.written.size
+      - if is_copy(texts.written, texts.expected, texts.comparison) { 0 } else { 1 }
 
   (written, expected, n) = (texts.written, texts.expected, texts.written.size)
-  if is_copy(written, expected) { prove texts.is_match(with_gaps(n, n, n)) }
+  if is_copy(written, expected, texts.comparison) { prove texts.is_match(with_gaps(n, n, n)) }
   prove every to in 0..written.size, from in 0..expected.size {
-    if is_copy(written.without(to), expected.without(from)) { size >= n - 1 }
+    if is_copy(written.without(to), expected.without(from), texts.comparison) { size >= n - 1 }
   } by {
     prove texts.is_match(with_gaps(n - 1, to, from))
   }
 }
 
 proof fn draft_is_exact(texts: Texts, draft: [Pair], weight: fn(Pair) -> u16) {
-  require is_within_one_move(texts.written, texts.expected), texts.favors_same_words(weight)
+  require is_within_one_move(texts.written, texts.expected, texts.comparison),
+    texts.favors_same_words(weight)
   require is_line_up(draft, texts.written.size, texts.expected.size)
   require every other: List<Pair> {
     if is_line_up(other, texts.written.size, texts.expected.size) {
@@ -208,7 +217,7 @@ proof fn draft_is_exact(texts: Texts, draft: [Pair], weight: fn(Pair) -> u16) {
     prove draft.without(flaw).count(pair => not texts.has_same_words(pair)) == 0
     prove every pair in draft.without(flaw) { texts.has_same_words(pair) }
     prove every k in 0..n - 1 { texts.has_same_words(draft.without(flaw)[k]) }
-    last_two_match(written, expected, flaw, flaw)
+    last_two_match(written, expected, texts.comparison, flaw, flaw)
   }
 }
 
@@ -218,7 +227,7 @@ proof fn twin_is_found(texts: Texts, draft: [Pair], pairing: Pairing) {
     and pairing.written_for.size == texts.expected.size
   require pairing.has_in_order(draft), texts.has_no_loose_twins(pairing)
 
-  claim is_flawless(pairing, texts.written, texts.expected)
+  claim is_flawless(pairing, texts.written, texts.expected, texts.comparison)
 
   n = texts.written.size
   shape_of(draft, n)
@@ -229,7 +238,7 @@ proof fn twin_is_found(texts: Texts, draft: [Pair], pairing: Pairing) {
   } else {
     (i, j) = (written_gap(draft), expected_gap(draft))
     prove every k in 0..n - 1 { texts.has_same_words(draft[k]) }
-    last_two_match(texts.written, texts.expected, i, j)
+    last_two_match(texts.written, texts.expected, texts.comparison, i, j)
     prove every at in 0..n {
       if at != i {
         pair = draft[if at < i { at } else { at - 1 }]
@@ -251,7 +260,8 @@ proof fn twin_is_found(texts: Texts, draft: [Pair], pairing: Pairing) {
 }
 
 proof fn order_is_best(texts: Texts, draft: [Pair], pairing: Pairing) {
-  require texts.is_exact(draft), is_flawless(pairing, texts.written, texts.expected)
+  require texts.is_exact(draft),
+    is_flawless(pairing, texts.written, texts.expected, texts.comparison)
   require pairing.has_in_order(draft)
 
   claim texts.is_finished(pairing)
