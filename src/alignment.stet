@@ -118,23 +118,15 @@ pub fn align(written: [Word], expected: [Word], comparison: Comparison) -> Pairi
   texts.reconsider(pairing, places)
 }
 
-// Lets capitals decide which copy of a repeated word has moved, or is omitted or extra.
-pub fn realign<J: Judge>(
-  written: [Word],
-  expected: [Word],
-  partners: [Size?],
-  take judge: J,
-) -> Pairing {
-  proved require partners.size == written.size
+// Two words with the same letters are both loose.
+pub fn has_loose_twins(pairing: Pairing, written: [Word], expected: [Word]) -> Bool {
+  proved require pairing.expected_for.size == written.size
+    and pairing.written_for.size == expected.size
 
-  claim is_complete(result, written, expected)
+  claim result != is_complete(pairing, written, expected)
 
-  var pairing = choose_copies(written, expected, Pairing.of(partners, expected.size), judge)
-  Texts { written, expected, comparison: :any_case }.pair_moves(
-    edit pairing,
-    places: List<Size>.filled(written.size, 0),
-  )
-  pairing
+  omitted = pairing.loose_expected()
+  pairing.loose_written().any(i => omitted.any(j => written[i].letters == expected[j].letters))
 }
 
 // Keeps those of the draft's pairs that differ in nothing but accents.

@@ -270,34 +270,25 @@ pub fn Marking.partners(self) -> List<Size?> {
   @marks.map(mark => if mark is :paired(partner) { some(partner.expected) } else { none })
 }
 
-// As many words are misspelled, wrongly accented, omitted and extra, and no fewer have moved.
-pub fn Marking.saves_only_capitals(self, usual: Marking) -> Bool {
-  @count(:order) >= usual.count(:order)
-    and [Kind.spelling, :accent, :omitted, :extra].all(kind => @count(kind) == usual.count(kind))
-}
-
-// The same words are misspelled, wrongly accented, omitted and extra, and no fewer have moved.
-pub fn Marking.differs_only_by_moves(self, usual: Marking) -> Bool {
+// The same words are misspelled, wrongly accented, omitted and extra.
+pub fn Marking.blames_the_same_words(self, other: Marking) -> Bool {
   // It's true of any two that have no such mistakes.
-  claim if @marks.size == usual.marks.size
-      and @count(:order) >= usual.count(:order)
-      and every kind: Kind {
-        if kind is :spelling | :accent | :omitted | :extra {
-          @count(kind) == 0 and usual.count(kind) == 0
-        }
-      } {
+  claim if @marks.size == other.marks.size and every kind: Kind {
+    if kind is :spelling | :accent | :omitted | :extra {
+      @count(kind) == 0 and other.count(kind) == 0
+    }
+  } {
     result
   }
 
   claim if result {
     every kind: Kind {
-      if kind is :spelling | :accent | :omitted | :extra { @count(kind) == usual.count(kind) }
+      if kind is :spelling | :accent | :omitted | :extra { @count(kind) == other.count(kind) }
     }
   }
 
-  @omitted == usual.omitted
-    and @count(:order) >= usual.count(:order)
-    and [Kind.spelling, :accent, :extra].all(kind => @charges(kind) == usual.charges(kind))
+  @omitted == other.omitted
+    and [Kind.spelling, :accent, :extra].all(kind => @charges(kind) == other.charges(kind))
 }
 
 fn Marking.charges(self, kind: Kind) -> List<Bool> { @marks.map(mark => mark.is_charged_for(kind)) }

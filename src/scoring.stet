@@ -1,12 +1,15 @@
 // Prices the mistakes, and chooses the accepted answer that costs the learner least.
+part copies_by_capitals
+
 import parallel
 import unicode
-import ./alignment { realign }
+import ./alignment { has_loose_twins }
 import ./capitals { has_wrong_capitals }
-import ./copies { Cost, Judge }
+import ./copies { Cost, Judge, choose_copies }
 import ./key { Key }
 import ./line_up { Pair }
 import ./marking { Kind, Marking, is_sound, mark_pairs, mark_words }
+import ./pairing { Pairing }
 import ./words {
   Comparison, Word, exact_copies_are_copies, is_copy, is_within_one_move, read_passage,
   with_plain_line_ends,
@@ -95,66 +98,19 @@ spec fn Penalties.comparison(self) -> Comparison {
   if @capital is none { :any_case } else { :same_case }
 }
 
-// The usual line-up can't tell "Der" from "der", so when one of them is moved, omitted or extra it
-// may take each for the other, and charge for capitals too. So capitals get two tries: a whole new
-// line-up, and then a search for the cheapest copies in each stretch of the text.
 fn marking_for(written: [Word], expected: [Word], penalties: Penalties) -> Marking {
   claim result.marks.size == written.size
   claim is_fair(penalties.total(result), written, expected, penalties)
   claim if penalties.capital is none { result == mark_words(written, expected, :ignored) }
   claim if penalties.capital is not none { is_sound(result, written, expected, :charged) }
 
-  // Those tries never cost the learner anything.
+  // Letting capitals choose among copies never costs the learner anything.
   claim if penalties.capital is not none {
     penalties.total(result) <= penalties.total(mark_words(written, expected, :charged))
   }
 
   capital = penalties.capital else return mark_words(written, expected)
-
-  proof exact_copies_are_copies(written, expected)
-  usual = mark_words(written, expected, :charged)
-  if usual.count(:capital) == 0 { return usual }
-
-  matched = mark_words(written, expected, :charged, :same_case)
-  is_better = matched.differs_only_by_moves(usual) and penalties.prefers(matched, usual)
-  prove if is_within_one_move(written, expected, :same_case) {
-    matched.differs_only_by_moves(usual)
-      and penalties.total(matched)
-        == if is_copy(written, expected, :same_case) { 0 } else { penalties.order }
-  }
-
-  best = if is_better { matched } else { usual }
-
-  pairing = realign(written, expected, best.partners(), Prices { capital, order: penalties.order })
-  chosen = mark_pairs(written, expected, pairing, :charged)
-  if chosen.saves_only_capitals(usual) and penalties.prefers(chosen, best) { chosen } else { best }
-}
-
-// The two penalties that are weighed against each other when capitals count. Misspellings and
-// accents outrank them both, so that neither is ever traded for a capital.
-data Prices { capital: Amount, order: Amount }
-
-Prices is Judge {
-  fn charges_capitals(self, written: [Word], expected: [Word], pair: Pair) -> Bool {
-    has_wrong_capitals(written, expected, pair)
-  }
-
-  fn is_cheaper(self, one: Cost, other: Cost) -> Bool {
-    (one.misspellings, one.accents, @points(one), one.mistakes(), one.changes)
-      < (other.misspellings, other.accents, @points(other), other.mistakes(), other.changes)
-  }
-
-  fn has_less_wrong(self, one: Cost, other: Cost) -> Bool {
-    (one.misspellings, one.accents, one.mistakes())
-      < (other.misspellings, other.accents, other.mistakes())
-  }
-}
-
-fn Prices.points(self, cost: Cost) -> Points { @capital * cost.capitals + @order * cost.moves }
-
-// It costs less than the other, or as much with fewer mistakes.
-fn Penalties.prefers(self, marking: Marking, other: Marking) -> Bool {
-  (@total(marking), marking.mistake_count()) < (@total(other), other.mistake_count())
+  mark_with_capitals(written, expected, penalties, capital)
 }
 
 fn assess(written: [Word], answer: Answer, penalties: Penalties) -> Assessment {
