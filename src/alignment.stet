@@ -1,5 +1,5 @@
 // Decides which word of the answer each written word stands for.
-part second_reading, proofs/alignment
+part first_reading, second_reading, slips, loose_words, proofs/alignment
 
 import ./copies { Cost, Judge, choose_copies }
 import ./likeness { Likeness, likeness_of }
@@ -27,6 +27,10 @@ fn Texts.likeness(self, pair: Pair) -> Likeness {
   likeness_of(@written[pair.written], @expected[pair.expected], @comparison)
 }
 
+fn Texts.is_right(self, pair: Pair) -> Bool {
+  @written[pair.written].is_same_as(@expected[pair.expected], @comparison)
+}
+
 spec fn Texts.fit(self, pairing: Pairing, places: [Size]) -> Bool {
   pairing.expected_for.size == @written.size
     and pairing.written_for.size == @expected.size
@@ -49,6 +53,17 @@ pub spec fn is_complete(pairing: Pairing, written: [Word], expected: [Word]) -> 
     and Texts { written, expected, comparison: :any_case }.has_no_loose_twins(pairing)
 }
 
+// Two words with the same letters are both loose.
+pub fn has_loose_twins(pairing: Pairing, written: [Word], expected: [Word]) -> Bool {
+  proved require pairing.expected_for.size == written.size
+    and pairing.written_for.size == expected.size
+
+  claim result != is_complete(pairing, written, expected)
+
+  omitted = pairing.loose_expected()
+  pairing.loose_written().any(i => omitted.any(j => written[i].letters == expected[j].letters))
+}
+
 // Every word on either side has a partner, which is the same word.
 pub spec fn is_flawless(
   pairing: Pairing,
@@ -64,8 +79,8 @@ pub spec fn is_flawless(
     }
 }
 
-// Each pass pairs words that the passes before it left loose, so the surest readings come first.
-// The teacher's penalties play no part: they price the mistakes, and don't decide what they are.
+// Runs all the passes, in order. Each is a heuristic that mends what those before it get wrong. The
+// teacher's penalties play no part: they price the mistakes, and don't decide what they are.
 pub fn align(written: [Word], expected: [Word], comparison: Comparison) -> Pairing {
   claim is_complete(result, written, expected)
   claim if is_within_one_move(written, expected, comparison) {
@@ -75,117 +90,43 @@ pub fn align(written: [Word], expected: [Word], comparison: Comparison) -> Pairi
   }
 
   texts = Texts { written, expected, comparison }
-  draft =
-    line_up(written.size, expected.size, weight_of(:same), pair => weight_of(texts.likeness(pair)))
 
-  // For a text within one move of the answer, the draft pairs every word but the moved one.
-  spec is_nearly_right = is_within_one_move(written, expected, comparison)
-  prove if is_nearly_right { texts.is_exact(draft) } by {
-    draft_is_exact(texts, draft, pair => weight_of(texts.likeness(pair)))
-  }
-
-  var pairing = texts.pair_same_letters(draft)
+  // 1. Line the words up as if none had moved, which shows about where each belongs.
+  draft = texts.draft()
   places = texts.places_in_answer(draft)
-  texts.pair_misspellings(edit pairing, places, draft)
+
+  // 2. Pair the words, with look-alikes ahead of moves. That settles a text that's nearly right.
+  first = texts.read_look_alikes_first(draft, places)
+  if not texts.may_be_tangled(first) { return first }
+
+  // 3. Pair them again with moves ahead of look-alikes, and keep that wherever it's better.
+  second = texts.read_moves_first(first, places)
+  var pairing = Pairing.of(texts.better_parts(first, second), expected.size)
   texts.pair_moves(edit pairing, places)
+  if not texts.has_slips(pairing) { return pairing }
 
-  // That word has now found its twin.
-  prove if is_nearly_right { texts.is_finished(pairing) and pairing.has_in_order(draft) } by {
-    prove pairing.has_in_order(draft)
-    twin_is_found(texts, draft, pairing)
-    order_is_best(texts, draft, pairing)
-  }
+  // 4. Both readings favor right words, so they take an "à" without its accent for an "a" if they
+  // can. Choose again among the words that have the same letters.
+  pairing = choose_copies(written, expected, pairing, FewestMistakes { comparison })
 
-  spec before = pairing
-  texts.redraft(edit pairing, places)
-  texts.pair_replacements(edit pairing)
-  texts.pair_moved_misspellings(edit pairing, places)
+  // 5. That search only mends what it's given, so run it from word for word as well.
+  pairing = texts.or_word_for_word(pairing)
 
-  // The later passes had nothing left to change.
-  prove if is_nearly_right {
-    is_flawless(pairing, written, expected, comparison)
-      and pairing.has_in_order(draft)
-      and every run: List<Pair> {
-        if pairing.has_in_order(run) { run.size <= draft.size }
-      }
-  } by {
-    prove pairing.builds_on(before)
-    prove pairing.has_in_order(draft)
-    prove is_flawless(pairing, written, expected, comparison)
-    order_is_best(texts, draft, pairing)
-  }
-
-  texts.reconsider(pairing, places)
-}
-
-// Two words with the same letters are both loose.
-pub fn has_loose_twins(pairing: Pairing, written: [Word], expected: [Word]) -> Bool {
-  proved require pairing.expected_for.size == written.size
-    and pairing.written_for.size == expected.size
-
-  claim result != is_complete(pairing, written, expected)
-
-  omitted = pairing.loose_expected()
-  pairing.loose_written().any(i => omitted.any(j => written[i].letters == expected[j].letters))
-}
-
-// Keeps those of the draft's pairs that differ in nothing but accents.
-fn Texts.pair_same_letters(self, draft: [Pair]) -> Pairing {
-  proved require is_line_up(draft, @written.size, @expected.size)
-
-  claim result.expected_for.size == @written.size and result.written_for.size == @expected.size
-  claim if @is_match(draft) { result.has_in_order(draft) }
-
-  var pairing = Pairing.new(@written.size, @expected.size)
-  for at, pair in draft {
-    invariant every k in at..draft.size {
-      pairing.expected_for[draft[k].written] is none
-        and pairing.written_for[draft[k].expected] is none
-    }
-
-    if @likeness(pair).has_same_letters() { pairing.join_if_loose(pair) }
-  }
-
+  // 6. A search may have left two words with the same letters loose. They're a move.
+  texts.pair_moves(edit pairing, places)
   pairing
 }
 
-// A learner who confuses "son" with "sont" often writes a word that the answer has somewhere else.
-// So the draft's look-alikes are settled before any moves are, unless a short move explains them.
-fn Texts.pair_misspellings(self, edit pairing: Pairing, places: [Size], draft: [Pair]) {
-  proved require @fit(pairing, places)
+// The line-up in which the words look most like their partners.
+fn Texts.draft(self) -> List<Pair> {
+  claim is_line_up(result, @written.size, @expected.size)
 
-  claim pairing.builds_on(old pairing)
+  // For a text within one move of the answer, it pairs every word but the moved one.
+  claim if is_within_one_move(@written, @expected, @comparison) { @is_exact(result) } by {
+    draft_is_exact(self, result, pair => weight_of(@likeness(pair)))
+  }
 
-  look_alikes = draft.filter(pair => @likeness(pair) is :close | :halfway)
-  var if_all_kept = copy pairing
-  for pair in look_alikes { if_all_kept.join_if_loose(pair) }
-  @pair_moves(edit if_all_kept, places)
-
-  // A move is the better reading only if it makes no more mistakes: either look-alikes have changed
-  // places with each other, or one of the two words has a twin that nothing else accounts for.
-  misspellings = look_alikes.filter(pair => {
-    @twins_nearby(pairing, pair) < 2 and @twins_nearby(if_all_kept, pair) == 0
-  })
-
-  for pair in misspellings { pairing.join_if_loose(pair) }
-}
-
-// How many of the pair's two words have a loose word with the same letters near the other one.
-fn Texts.twins_nearby(self, pairing: Pairing, pair: Pair) -> Int {
-  in_answer = positions_near(pair.expected, @expected.size).any(at => {
-    pairing.written_for[at] is none and @expected[at].letters == @written[pair.written].letters
-  })
-
-  in_written = positions_near(pair.written, @written.size).any(at => {
-    pairing.expected_for[at] is none and @written[at].letters == @expected[pair.expected].letters
-  })
-
-  [in_answer, in_written].count(has_twin => has_twin)
-}
-
-fn positions_near(center: Size, size: Size) -> List<Int> {
-  first = max(center - nearby, 0)
-  List.filled_by(min(center + nearby + 1, size) - first, offset => first + offset)
+  line_up(@written.size, @expected.size, weight_of(:same), pair => weight_of(@likeness(pair)))
 }
 
 // For each written word, the position in the answer that the draft has reached by then.
@@ -208,131 +149,4 @@ fn Texts.places_in_answer(self, draft: [Pair]) -> List<Size> {
 
   places.grow_to(@written.size, reached)
   places
-}
-
-// Pairs loose words that have the same letters, however far apart they are.
-fn Texts.pair_moves(self, edit pairing: Pairing, places: [Size]) {
-  proved require @fit(pairing, places)
-
-  claim pairing.builds_on(old pairing) and @has_no_loose_twins(pairing)
-
-  @pair_nearest(edit pairing, places, :same, reach: @expected.size)
-  @pair_nearest(edit pairing, places, :accents, reach: @expected.size)
-}
-
-// The further that a misspelled word has moved, the closer it has to look.
-fn Texts.pair_moved_misspellings(self, edit pairing: Pairing, places: [Size]) {
-  proved require @fit(pairing, places)
-
-  claim pairing.builds_on(old pairing)
-
-  @pair_nearest(edit pairing, places, :close, reach: @expected.size)
-  @pair_nearest(edit pairing, places, :halfway, reach: nearby)
-}
-
-// The draft favors words that are right. So it may leave a moved word in place, or give it the
-// wrong copy of a repeated word, and the misspellings around it then seem to have moved. If more
-// words stay in order when they all count alike, this starts again from those.
-fn Texts.redraft(self, edit pairing: Pairing, places: [Size]) {
-  proved require @fit(pairing, places) and @has_no_loose_twins(pairing)
-
-  claim @fit(pairing, places) and @has_no_loose_twins(pairing)
-  claim if @is_finished(old pairing) { pairing.builds_on(old pairing) }
-
-  var meant = copy pairing
-  @pair_moved_misspellings(edit meant, places)
-  in_order =
-    line_up(@written.size, @expected.size, partner_weight, pair => @weight_as_copy(meant, pair))
-  if in_order.size <= pairing.in_order().size { return }
-
-  pairing = Pairing.new(@written.size, @expected.size)
-  for pair in in_order { pairing.join_if_loose(pair) }
-  @pair_moves(edit pairing, places)
-}
-
-const partner_weight: u16 = 1001
-
-// Any copy of a word's partner will do. The partner itself weighs a little more, to break ties.
-fn Texts.weight_as_copy(self, pairing: Pairing, pair: Pair) -> u16 {
-  partner = pairing.expected_for[pair.written] else return 0
-  if partner == pair.expected { return partner_weight }
-  if @expected[partner].is_same_as(@expected[pair.expected], @comparison) {
-    partner_weight - 1
-  } else {
-    0
-  }
-}
-
-// The two words aren't a pair with this likeness that's still waiting to be made.
-spec fn Texts.is_settled(self, pairing: Pairing, i: Int, j: Int, wanted: Likeness) -> Bool {
-  pairing.expected_for[i] is not none
-    or pairing.written_for[j] is not none
-    or (wanted.has_same_letters() and @written[i].letters != @expected[j].letters)
-    or likeness_of(@written[i], @expected[j], @comparison) != wanted
-}
-
-// Pairs loose words that have the given likeness, in any order, starting with the shortest moves.
-fn Texts.pair_nearest(self, edit pairing: Pairing, places: [Size], wanted: Likeness, reach: Size) {
-  proved require @fit(pairing, places)
-
-  claim pairing.builds_on(old pairing)
-  claim every i in 0..@written.size, j in 0..@expected.size {
-    if (j - places[i]).abs() <= reach { @is_settled(pairing, i, j, wanted) }
-  }
-
-  loose = pairing.loose_written()  // Nearly all have a partner.
-  for distance in 0..reach + 1 {
-    // A word never loses its partner.
-    invariant pairing.builds_on(old pairing)
-
-    // Every shorter move has been tried.
-    invariant every i in 0..@written.size, j in 0..@expected.size {
-      if (j - places[i]).abs() < distance { @is_settled(pairing, i, j, wanted) }
-    }
-
-    for at, written in loose {
-      invariant every i in 0..@written.size, j in 0..@expected.size {
-        if (j - places[i]).abs() < distance + if loose[..at].has(i) { 1 } else { 0 } {
-          @is_settled(pairing, i, j, wanted)
-        }
-      }
-
-      @pair_if_alike(edit pairing, written, places[written] + distance, wanted)
-      @pair_if_alike(edit pairing, written, places[written] - distance, wanted)
-    }
-  }
-}
-
-fn Texts.pair_if_alike(
-  self,
-  edit pairing: Pairing,
-  written: Size,
-  expected: Int,
-  wanted: Likeness,
-) {
-  claim pairing.builds_on(old pairing)
-  claim if 0 <= expected < @expected.size { @is_settled(pairing, written, expected, wanted) }
-
-  if not 0 <= expected < @expected.size { return }
-  pair = Pair { written, expected }
-  if not pairing.are_loose(pair) { return }
-
-  // This saves working out an edit distance, which is most of the time on a badly wrong text.
-  if wanted.has_same_letters() and @written[written].letters != @expected[expected].letters {
-    return
-  }
-
-  if @likeness(pair) == wanted { pairing.join_if_loose(pair) }
-}
-
-// Pairs loose words that stand in the same place between their paired neighbors, however unlike.
-fn Texts.pair_replacements(self, edit pairing: Pairing) {
-  claim pairing.builds_on(old pairing)
-
-  in_order = line_up(@written.size, @expected.size, weight_of(:same), pair => {
-    if pairing.has(pair) { return weight_of(:same) }
-    if pairing.are_loose(pair) { weight_of(@likeness(pair)) } else { 0 }
-  })
-
-  for pair in in_order { pairing.join_if_loose(pair) }
 }

@@ -5,77 +5,15 @@
 // whose partner it took.
 part of alignment
 
-// Takes up the second reading wherever it finds fewer mistakes.
-fn Texts.reconsider(self, first: Pairing, places: [Size]) -> Pairing {
-  proved require @fit(first, places) and @has_no_loose_twins(first)
-
-  claim @fit(result, places) and @has_no_loose_twins(result)
-  claim if is_flawless(first, @written, @expected, @comparison)
-      and first.in_order().size >= @written.size - 1 {
-    result == first
+// It takes two words that are wrong or out of place to make a tangle.
+fn Texts.may_be_tangled(self, pairing: Pairing) -> Bool {
+  claim if is_flawless(pairing, @written, @expected, @comparison)
+      and pairing.in_order().size >= @written.size - 1 {
+    not result
   }
 
-  // It takes two wrong words to make a tangle.
-  if first.in_order().count(pair => @is_right(pair)) >= @written.size - 1 { return first }
-
-  second = @read_moves_first(first, places)
-  var pairing = Pairing.of(@better_parts(first, second), @expected.size)
-  @pair_moves(edit pairing, places)
-  if not @has_slips(pairing) { return pairing }
-
-  // Both readings favor right words, so they take an "à" without its accent for an "a" if they can.
-  pairing = @or_word_for_word(choose_copies(@written, @expected, pairing, FewestMistakes {
-    comparison: @comparison,
-  }))
-
-  @pair_moves(edit pairing, places)
-  pairing
+  pairing.in_order().count(pair => @is_right(pair)) < @written.size - 1
 }
-
-// Knows nothing of the teacher's penalties.
-data FewestMistakes { comparison: Comparison }
-
-FewestMistakes is Judge {
-  // A word that differs from its partner is one mistake, as it is in a Tally.
-  fn charges_capitals(self, written: [Word], expected: [Word], pair: Pair) -> Bool {
-    (word, right) = (written[pair.written], expected[pair.expected])
-    word.spelling == right.spelling and not word.is_same_as(right, @comparison)
-  }
-
-  fn is_cheaper(self, one: Cost, other: Cost) -> Bool {
-    (one.misspellings, one.mistakes(), one.changes)
-      < (other.misspellings, other.mistakes(), other.changes)
-  }
-
-  fn has_less_wrong(self, one: Cost, other: Cost) -> Bool {
-    (one.misspellings, one.mistakes()) < (other.misspellings, other.mistakes())
-  }
-}
-
-// If the learner has all the answer's words but for accents, a search from word for word finds the
-// best reading with one move, however far astray the others went. One move also beats two that make
-// as many mistakes.
-fn Texts.or_word_for_word(self, take pairing: Pairing) -> Pairing {
-  proved require pairing.expected_for.size == @written.size
-    and pairing.written_for.size == @expected.size
-
-  claim result.expected_for.size == @written.size and result.written_for.size == @expected.size
-
-  size = @written.size
-  if (size, letter_count(@written)) != (@expected.size, letter_count(@expected)) { return pairing }
-
-  // The search has already been through every reading of these words that has one move.
-  other = @tally(pairing.expected_for)
-  if other.spelled == size and other.moves <= 1 { return pairing }
-
-  in_place = Pairing.of(List<Size?>.filled_by(size, at => at), size)
-  plain = choose_copies(@written, @expected, in_place, FewestMistakes { comparison: @comparison })
-  tally = @tally(plain.expected_for)
-  is_better = other.spelled < size or (tally.mistakes, tally.moves) < (other.mistakes, other.moves)
-  if tally.spelled == size and is_better { plain } else { pairing }
-}
-
-fn letter_count(words: [Word]) -> Int { words.sum(word => Int(word.letters.size)) }
 
 // Keeps as many right words in place as it can, and pairs all the other right words as moves.
 fn Texts.read_moves_first(self, first: Pairing, places: [Size]) -> Pairing {
@@ -159,16 +97,4 @@ fn Texts.tally(self, partners: [Size?]) -> Tally {
   (extra, omitted) = (@written.size - paired, @expected.size - paired)
   (slips, moves) = (paired - right, paired - run_ends.size)
   Tally { mistakes: extra + omitted + slips + moves, moves, right, spelled, recognized }
-}
-
-fn Texts.has_slips(self, pairing: Pairing) -> Bool {
-  for written, partner in pairing.expected_for {
-    if partner is some(expected) and not @is_right(Pair { written, expected }) { return true }
-  }
-
-  false
-}
-
-fn Texts.is_right(self, pair: Pair) -> Bool {
-  @written[pair.written].is_same_as(@expected[pair.expected], @comparison)
 }
