@@ -5,7 +5,8 @@ import ./copies { Cost, Judge, choose_copies }
 import ./likeness { Likeness, likeness_of }
 import ./line_up { Pair, gain_of, is_line_up, line_up, runs_forward, total_of }
 import ./pairing { Pairing }
-import ./words { Comparison, Word, are_same, is_copy, is_within_one_move }
+import ./same_words { are_same, is_copy, is_within_one_move }
+import ./words { Comparison, Word }
 
 // How many words apart two places can be and still count as near each other.
 const nearby = 10

@@ -1,5 +1,5 @@
 import ./marking { Kind, mark_words }
-import ./words { read_passage }
+import ./passage { read_passage }
 
 type Sample = a | le | la | les | chat | chats | dort
 

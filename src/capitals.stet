@@ -1,7 +1,36 @@
-// Judges the capitals of a written word by those of the word that it stands for.
+// Finds the capitals of a word, and judges them by those of the word that it stands for.
 import unicode
+import ./characters { is_mark }
 import ./line_up { Pair }
 import ./words { Case, Word }
+
+pub fn capitals_in(plain: Str) -> List<Case> {
+  var capitals = List<Case>(), position: Size = 0
+  if not plain.chars.any(unicode.is_upper) { return capitals }
+
+  chars = plain.char_list()
+  for at, c in chars {
+    // Greek's iota below is a mark, but it's spelled as the letter.
+    if not unicode.is_letter(unicode.fold_char(c)) { continue }
+    if ends_typed_oe(chars, at) {
+      capitals.push(:either)
+    } else if unicode.is_upper(c) {
+      capitals.grow_to(position, :small)
+      capitals.push(:capital)
+      if c == 'Œ' { capitals.push(:either) }
+    }
+
+    position += if c is 'œ' | 'Œ' { 2 } else { 1 }
+  }
+
+  capitals
+}
+
+// A keyboard with no Œ types it as OE or Oe, so all three are read alike.
+fn ends_typed_oe(chars: [Char], at: Size) -> Bool {
+  is_accented = chars.get(at + 1) is some(next) and is_mark(next)
+  chars.get(at - 1) == 'O' and chars[at] is 'E' | 'e' and not is_accented
+}
 
 // Every letter after the first is of the right size, and the first is too unless it's free.
 spec fn follows_the_rule(written: [Word], expected: [Word], pair: Pair) -> Bool {

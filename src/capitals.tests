@@ -1,4 +1,47 @@
-import ./words { read_passage }
+import ./characters { is_apostrophe }
+import ./helpers { capitals, spellings }
+import ./passage { read_passage }
+
+test "capitals are found by their places among a word's letters" {
+  expect capitals("été Été l'Italie McDo 3D") == [[], [0], [1], [0, 2], [0]]
+  expect capitals("МоскВа Ἀθῆναι Երևան 東京") == [[0, 4], [0], [0], []]
+}
+
+test "the ways to encode a capital have the same capitals" {
+  (one, other) = each(
+    ("ÉtÉ", "E\u{301}tE\u{301}"),
+    ("ŒuF", "OEuF"),
+    ("ŒuF", "OeuF"),
+    ("cœuR", "coeuR"),
+    ("ﬁN", "fiN"),
+    ("ĲsseL", "IJsseL"),
+    ("ǅeP", "DžeP"),
+    ("İzmiR", "I\u{307}zmiR"),
+    ("ØrE", "O\u{338}rE"),
+    ("COĿLEGI", "COL•LEGI"),
+    ("XIV", "ⅩⅣ"),
+    ("Paris", "Ｐａris"),
+    ("l'Eau", "l´Eau"),
+    ("l'Eau", "lꞋEau"),
+    ("τῳΔ", "τωιΔ"),
+  )
+  expect spellings(one) == spellings(other) and capitals(one) == capitals(other)
+}
+
+test "an accented E after an O isn't half of an Œ" {
+  expect capitals("ZOÉ ZOé") == [[0, 1, 2], [0, 1]]
+}
+
+test "every capital of any script is told from its small letter, and shifts no later one" {
+  for code in 0..0x20000 {
+    c = Char.of(u32(code)) else continue
+    if not unicode.is_letter(c) or is_apostrophe(c) or unicode.lower_char(c) == c { continue }
+
+    // The last letter is an L, since Ŀ would end the word before any other.
+    (big, small) = (capitals("x{c}L")[0], capitals("x{unicode.lower_char(c)}L")[0])
+    expect small.size == 1 and big[0] == 1 and big.last() == small.last()
+  }
+}
 
 // The written words that have wrong capitals. The two texts have the same words.
 fn wrong(text: Str, answer: Str) -> Text {

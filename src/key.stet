@@ -1,6 +1,8 @@
 // Reads a key, which is a passage with choices such as {clé|clef}, and spells out its readings.
 import unicode
-import ./words { Word, is_invisible, read_passage, with_plain_line_ends }
+import ./characters { is_invisible }
+import ./passage { read_passage, with_plain_line_ends }
+import ./words { Word }
 
 const max_readings = 65_536
 

@@ -1,5 +1,6 @@
 // How much one word looks like another.
-import ./words { Comparison, Word, are_same }
+import ./same_words { are_same }
+import ./words { Comparison, Word }
 
 // The cases run from the most alike to the least.
 pub type Likeness =

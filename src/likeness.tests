@@ -1,4 +1,4 @@
-import ./words { read_passage }
+import ./passage { read_passage }
 
 fn compare(one: Str, other: Str) -> Likeness {
   likeness_of(read_passage(one).words[0], read_passage(other).words[0], :any_case)

@@ -1,6 +1,6 @@
 // Moves words among others that look like them, where a move is easily taken for other mistakes.
 import ./marking { Kind, Marking, mark_words }
-import ./words { read_passage }
+import ./passage { read_passage }
 
 fn marking_of(written: [Text], answer: [Text]) -> Marking {
   mark_words(read_passage(written.join(" ")).words, read_passage(answer.join(" ")).words)

@@ -2,7 +2,8 @@
 import printf
 import unicode
 import ./marking { Kind, Mark, Marking }
-import ./words { Passage, Word, with_plain_line_ends }
+import ./passage { Passage, with_plain_line_ends }
+import ./words { Word }
 
 // A word that's both moved and miswritten has two corrections with the same number.
 pub data Correction { number: Size, kind: Kind, advice: Text }

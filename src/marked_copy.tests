@@ -1,5 +1,5 @@
 import ./marking { mark_words }
-import ./words { read_passage }
+import ./passage { read_passage }
 
 fn marked(written: Str, answer: Str) -> MarkedCopy {
   passage = read_passage(written)

@@ -5,7 +5,8 @@ import ./alignment { align, is_complete, is_flawless }
 import ./capitals { has_wrong_capitals }
 import ./line_up { Pair, is_line_up, runs_forward }
 import ./pairing { Pairing }
-import ./words { Comparison, Word, is_copy, is_within_one_move }
+import ./same_words { is_copy, is_within_one_move }
+import ./words { Comparison, Word }
 
 pub type Kind = spelling | accent | capital | omitted | extra | order
 

@@ -1,4 +1,4 @@
-import ./words { read_passage }
+import ./passage { read_passage }
 
 // Lists the mistakes in the written words, and then the omitted words.
 fn mistakes(written: Str, answer: Str) -> Text {

@@ -1,6 +1,6 @@
 // Draws a dictation in which one word has moved, among mistakes of the other kinds.
 import ./marking { Kind, Marking, mark_words }
-import ./words { read_passage }
+import ./passage { read_passage }
 
 // What the learner did with one word of the answer.
 type Fate = right | accent | misspelled | omitted | replaced | extra_after

@@ -3,10 +3,10 @@ import unicode
 import ./key { Key, read_key }
 import ./marked_copy { Correction, MarkedCopy }
 import ./marking { Kind }
+import ./passage { Passage, read_passage }
 import ./scoring {
   Amount, Assessment, Penalties, Points, best_assessment, best_reading, read_answers, score,
 }
-import ./words { Passage, read_passage }
 
 // All that the command prints, given what its two files hold. It's none if there are no answers.
 pub fn mark_dictation(

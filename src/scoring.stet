@@ -10,10 +10,9 @@ import ./key { Key }
 import ./line_up { Pair }
 import ./marking { Kind, Marking, is_sound, mark_pairs, mark_words }
 import ./pairing { Pairing }
-import ./words {
-  Comparison, Word, exact_copies_are_copies, is_copy, is_within_one_move, read_passage,
-  with_plain_line_ends,
-}
+import ./passage { read_passage, with_plain_line_ends }
+import ./same_words { exact_copies_are_copies, is_copy, is_within_one_move }
+import ./words { Comparison, Word }
 
 pub type Points = Decimal(2)
 

@@ -1,8 +1,8 @@
 // Draws one fault among words that repeat in both sizes, with each first letter of a size that's
 // allowed where it ends up.
 import ./marking { Kind, Marking }
+import ./passage { read_passage }
 import ./scoring { Penalties, best_assessment, read_answers }
-import ./words { read_passage }
 
 table Stem | small: Str | big: Str {
   sie      | "sie"      | "Sie"

@@ -1,0 +1,106 @@
+// Splits a text into words.
+import unicode
+import ./capitals { capitals_in }
+import ./characters {
+  is_apostrophe, is_invisible, is_mark, is_middle_dot, is_quote, starts_word, without_quotes,
+}
+import ./spelling { plain_form, spelling_of, without_accents }
+import ./words { Word }
+
+pub data Passage { words: List<Word>, ending: Text }
+
+pub fn read_passage(text: Str) -> Passage { split(unicode.nfd(text)) }
+
+// A line may end with LF, CR LF or CR.
+pub fn with_plain_line_ends(text: Str) -> Text { text.replace("\r\n", "\n").replace("\r", "\n") }
+
+// Texts that Unicode calls equivalent are read as the very same words, so nothing that comes later
+// can tell them apart.
+pub proof fn encoding_is_ignored(one: Str, other: Str) {
+  require unicode.nfd(one) == unicode.nfd(other)
+
+  claim read_passage(one) == read_passage(other)
+}
+
+fn split(decomposed: Str) -> Passage {
+  chars = with_punctuation_apart(decomposed).char_list().filter(c => not is_invisible(c))
+  var words = List<Word>(), before = "", word = ""
+  var joined_until: Size = 0
+  for at, c in chars {
+    previous = if word.is_empty() { none } else { chars.get(at - 1) }
+    if previous is not none and at > joined_until and past_apostrophe(chars, at) is some(letter) {
+      joined_until = letter
+    }
+
+    if at < joined_until or continues_word(c, previous, next: chars.get(at + 1)) {
+      word.push_char(c)
+      continue
+    }
+
+    if not word.is_empty() {
+      words.push(read_word(replace(edit before, ""), replace(edit word, "")))
+    }
+
+    before.push_char(c)
+  }
+
+  if not word.is_empty() { words.push(read_word(replace(edit before, ""), word)) }
+
+  Passage { words, ending: before }
+}
+
+// These letters have punctuation inside them, which has a say in where a word ends. So they're
+// taken apart before the text is split, and other letters only afterward.
+fn with_punctuation_apart(text: Str) -> Text {
+  text.replace("ŀ", "l·").replace("Ŀ", "L·").replace("ŉ", "ʼn")
+}
+
+// An apostrophe belongs to a word only between two of its letters, and quotation marks may stand on
+// either side of it. If that's what comes at `start`, this returns where the second letter is.
+fn past_apostrophe(chars: [Char], start: Size) -> Size? {
+  apostrophe = past_quotes(chars, start)
+  if not is_apostrophe(try chars.get(apostrophe)) { return none }
+  letter = past_quotes(chars, apostrophe + 1)
+  if starts_word(try chars.get(letter)) { letter } else { none }
+}
+
+// Skips quotation marks, and the white space that French puts just after « and just before ».
+fn past_quotes(chars: [Char], start: Size) -> Size {
+  var at = start
+  loop {
+    end = at + (chars[at..].find_where(c => not c.is_space()) else chars.size - at)
+    if chars.get(at - 1) == '«' or chars.get(end) == '»' { at = end }
+    if not (chars.get(at) is some(c) and is_quote(c)) { return at }
+    at += 1
+  }
+}
+
+// `previous` is the last character of the word so far, or none between words.
+fn continues_word(c: Char, previous: Char?, next: Char?) -> Bool {
+  last = previous else return starts_word(c)
+
+  // Catalan's l·l is inside a word. Any other middle dot separates words, as a hyphen does.
+  if is_middle_dot(c) {
+    return next is some(following)
+      and spelling_of(plain_form("{last}")).last() == 'l'
+      and without_accents(spelling_of(plain_form("{following}"))).first() == 'l'
+  }
+
+  starts_word(c) or is_mark(c)
+}
+
+fn read_word(take before: Text, typed: Str) -> Word {
+  plain = plain_form(without_quotes(typed))
+  spelling = spelling_of(plain)
+  letters = without_accents(spelling)
+  var letter_bits: u64 = 0
+  for letter in letters { letter_bits |= u64(1) << (Int(letter) % 64) }
+  Word {
+    before,
+    shown: unicode.nfc(typed),
+    spelling,
+    letters,
+    letter_bits,
+    capitals: capitals_in(plain),
+  }
+}
