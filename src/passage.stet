@@ -24,35 +24,44 @@ pub proof fn encoding_is_ignored(one: Str, other: Str) {
 
 fn split(decomposed: Str) -> Passage {
   chars = with_punctuation_apart(decomposed).char_list().filter(c => not is_invisible(c))
-  var words = List<Word>(), before = "", word = ""
-  var joined_until: Size = 0
-  for at, c in chars {
-    previous = if word.is_empty() { none } else { chars.get(at - 1) }
-    if previous is not none and at > joined_until and past_apostrophe(chars, at) is some(letter) {
-      joined_until = letter
-    }
-
-    if at < joined_until or continues_word(c, previous, next: chars.get(at + 1)) {
-      word.push_char(c)
-      continue
-    }
-
-    if not word.is_empty() {
-      words.push(read_word(replace(edit before, ""), replace(edit word, "")))
-    }
-
-    before.push_char(c)
+  var words = List<Word>(), end: Size = 0
+  while chars[end..].find_where(starts_word) is some(gap) {
+    start = end + gap
+    before = text_of(chars[end..start])
+    end = start + 1
+    while longer_word(chars, end) is some(new_end) { end = new_end }
+    words.push(read_word(before, text_of(chars[start..end])))
   }
 
-  if not word.is_empty() { words.push(read_word(replace(edit before, ""), word)) }
+  Passage { words, ending: text_of(chars[end..]) }
+}
 
-  Passage { words, ending: before }
+fn text_of(chars: [Char]) -> Text {
+  var text = ""
+  for c in chars { text.push_char(c) }
+  text
 }
 
 // These letters have punctuation inside them, which has a say in where a word ends. So they're
 // taken apart before the text is split, and other letters only afterward.
 fn with_punctuation_apart(text: Str) -> Text {
   text.replace("ŀ", "l·").replace("Ŀ", "L·").replace("ŉ", "ʼn")
+}
+
+// A word that has reached `end` stops there if this is none, and otherwise reaches at least this
+// far.
+fn longer_word(chars: [Char], end: Size) -> Size? {
+  c = try chars.get(end)
+  if starts_word(c) or is_mark(c) or is_catalan_dot(chars, end) { return end + 1 }
+  past_apostrophe(chars, end)
+}
+
+// Catalan's l·l is inside a word. Any other middle dot separates words, as a hyphen does.
+fn is_catalan_dot(chars: [Char], at: Size) -> Bool {
+  is_middle_dot(chars[at])
+    and chars.get(at + 1) is some(next)
+    and spelling_of(plain_form("{chars[at - 1]}")).last() == 'l'
+    and without_accents(spelling_of(plain_form("{next}"))).first() == 'l'
 }
 
 // An apostrophe belongs to a word only between two of its letters, and quotation marks may stand on
@@ -73,20 +82,6 @@ fn past_quotes(chars: [Char], start: Size) -> Size {
     if not (chars.get(at) is some(c) and is_quote(c)) { return at }
     at += 1
   }
-}
-
-// `previous` is the last character of the word so far, or none between words.
-fn continues_word(c: Char, previous: Char?, next: Char?) -> Bool {
-  last = previous else return starts_word(c)
-
-  // Catalan's l·l is inside a word. Any other middle dot separates words, as a hyphen does.
-  if is_middle_dot(c) {
-    return next is some(following)
-      and spelling_of(plain_form("{last}")).last() == 'l'
-      and without_accents(spelling_of(plain_form("{following}"))).first() == 'l'
-  }
-
-  starts_word(c) or is_mark(c)
 }
 
 fn read_word(take before: Text, typed: Str) -> Word {
