@@ -13,7 +13,7 @@ None.
    - A word that I moved costs me one order penalty. It is never also missing in one place and extra in
      another.
    - If my only fault is one moved, omitted or extra word, I pay for nothing else, also where a first
-     letter rightly changes size. The exception is a copy that's right word for word but for one capital.
+     letter rightly changes case. The exception is a copy that's right word for word but for one capital.
      That pays for the capital, so "Nous Nous levons" for "Nous nous levons" is never read as a move.
    - If my only faults are one moved word and missing accents, I'm never shown more mistakes than those.
 4. Each word that I wrote, and each word of the answer, is accounted for exactly once.
@@ -87,7 +87,7 @@ These apply only with `--capital`.
 - "wenn sie Sie sehen" for "wenn Sie sie sehen" is one move or two capitals, whichever costs less. Each
   such place is judged by itself.
 - Mistakes of capitals count toward "fewest mistakes" in a tie, even if their penalty is 0.
-- Œ may be typed as OE or Oe, so an unaccented e after a capital O may be of either size, even
+- Œ may be typed as OE or Oe, so an unaccented e after a capital O may be in either case, even
   against an É. So "ZOe" for "ZOÉ" is only an accent mistake, while "ZOé" has wrong capitals. Any other
   ligature counts as its letters, so only the I of Dutch Ĳ or IJ is a first letter.
 - A digit isn't a letter, so the first letter of "2e" is the e.

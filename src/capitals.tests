@@ -56,7 +56,7 @@ fn wrong(text: Str, answer: Str) -> Text {
   found.join(" ")
 }
 
-test "any letter of the wrong size makes a word's capitals wrong" {
+test "any letter in the wrong case makes a word's capitals wrong" {
   word = each("l'italie", "l'ITALIE", "L'Italie", "l'ItaliE")
   expect wrong("vers {word}", "vers l'Italie") == word
   expect wrong("der Hund Spielt", "Der Hund spielt") == "der Spielt"
@@ -98,7 +98,7 @@ test "a ligature's capital costs nothing on any keyboard" {
   expect wrong("une {typed}", "une œuvre") == typed
 }
 
-test "no accent on any letter of a word gives it wrong capitals, whatever its sizes are" {
+test "no accent on any letter of a word gives it wrong capitals, whatever cases they are in" {
   alphabet = "abcdefghijklmnopqrstuvwxyzABCDEFGHIJKLMNOPQRSTUVWXYZ"
   (first_accent, second_accent) = each(("\u{301}", ""), ("", "\u{308}"), ("\u{302}", "\u{300}"))
   for first in alphabet.chars {
@@ -118,12 +118,12 @@ test "however an Œ is typed, it has the same capitals against any other word" {
   expect wrong(right, word).is_empty() == other.chars.first().map(unicode.is_upper)
 }
 
-test "an e that can't be half of an Œ has to be of the right size" {
+test "an e that can't be half of an Œ has to be in the right case" {
   (word, right) = each(("ZOé", "ZOÉ"), ("NOËL", "NOëL"), ("coEur", "cœur"), ("CÔeUR", "CÔEUR"))
   expect wrong(word, right) == word
 }
 
-// Each letter comes in both sizes.
+// Each letter comes in both cases.
 table Letter | small: Str | big: Str {
   a          | "a"        | "A"
   e_acute    | "é"        | "É"
@@ -136,7 +136,7 @@ table Letter | small: Str | big: Str {
 // A letter, and whether it's a capital in the learner's word and in the answer's.
 type Letters = List<(Letter, Bool, Bool)> where 1 <= it.size <= 4
 
-fn sized(letter: Letter, is_capital: Bool) -> Str {
+fn cased(letter: Letter, is_capital: Bool) -> Str {
   if is_capital { letter.big } else { letter.small }
 }
 
@@ -145,8 +145,8 @@ test "a word is judged letter by letter, as the ticket says" (
   learner_opens: Bool,
   answer_opens: Bool,
 ) {
-  word = letters.map(((letter, is_capital, _)) => sized(letter, is_capital)).join("")
-  right = letters.map(((letter, _, is_capital)) => sized(letter, is_capital)).join("")
+  word = letters.map(((letter, is_capital, _)) => cased(letter, is_capital)).join("")
+  right = letters.map(((letter, _, is_capital)) => cased(letter, is_capital)).join("")
   var is_wrong = false
   for at, (_, is_capital, should_be) in letters {
     may_be_capital = should_be or (at == 0 and learner_opens)

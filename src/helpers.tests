@@ -8,6 +8,8 @@ pub fn spellings(text: Str) -> List<List<Char>> {
 // For each word, the positions of its capitals.
 pub fn capitals(text: Str) -> List<List<Int>> {
   read_passage(text).words.map(word => {
-    List.filled_by(word.capitals.size, at => Int(at)).filter(at => word.capitals[at] == :capital)
+    List
+      .filled_by(word.letter_cases.size, at => Int(at))
+      .filter(at => word.letter_cases[at] == :capital)
   })
 }

@@ -1,6 +1,6 @@
 // Splits a text into words.
 import unicode
-import ./capitals { capitals_in }
+import ./capitals { letter_cases_in }
 import ./characters {
   is_apostrophe, is_invisible, is_mark, is_middle_dot, is_quote, starts_word, without_quotes,
 }
@@ -96,6 +96,6 @@ fn read_word(take before: Text, typed: Str) -> Word {
     spelling,
     letters,
     letter_bits,
-    capitals: capitals_in(plain),
+    letter_cases: letter_cases_in(plain),
   }
 }

@@ -4,7 +4,7 @@ import ./words { Comparison, Word }
 pub spec fn are_same(one: Word, other: Word, comparison: Comparison) -> Bool {
   one.letters == other.letters
     and one.spelling == other.spelling
-    and (comparison == :any_case or one.capitals == other.capitals)
+    and (comparison == :any_case or one.letter_cases == other.letter_cases)
 }
 
 // The same words in the same order. Punctuation may differ.

@@ -72,7 +72,7 @@ test "one wrong capital beside another copy of the word isn't a move" {
   expect best("Nous Nous levons", "Nous nous levons", with_capitals) == "line 1 loses 1.00"
 }
 
-// Few words, so that they repeat in both sizes, and now and then open a sentence.
+// Few words, so that they repeat in both cases, and now and then open a sentence.
 table Sample  | text: Str {
   sie         | "sie"
   big_sie     | "Sie"

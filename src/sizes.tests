@@ -1,4 +1,4 @@
-// Draws one fault among words that repeat in both sizes, with each first letter of a size that's
+// Draws one fault among words that repeat in both cases, with each first letter in a case that's
 // allowed where it ends up.
 import ./marking { Kind, Marking }
 import ./passage { read_passage }
@@ -14,8 +14,8 @@ table Stem | small: Str | big: Str {
 data Typed { stem: Stem, is_capital: Bool, has_stop: Bool }
 
 // A word of the answer, whether the learner puts a full stop before it, and whether they give it
-// the other size if they may.
-data Dictated { right: Typed, has_stop: Bool, is_resized: Bool }
+// the other case if they may.
+data Dictated { right: Typed, has_stop: Bool, changes_case: Bool }
 
 type Dictation = List<Dictated> where 1 <= it.size <= 6
 
@@ -29,10 +29,14 @@ fn text_of(words: [Typed]) -> Text {
 
 // The answer's word at `origin`, as the learner may write it at `at`.
 fn written_at(dictation: [Dictated], origin: Int, at: Int) -> Typed {
-  Dictated { right, has_stop, is_resized } = dictation[origin]
+  Dictated { right, has_stop, changes_case } = dictation[origin]
   (opens, should_open) = (has_stop or at == 0, right.has_stop or origin == 0)
-  may_resize = if right.is_capital { should_open and not opens } else { opens }
-  Typed { stem: right.stem, is_capital: right.is_capital != (is_resized and may_resize), has_stop }
+  may_change = if right.is_capital { should_open and not opens } else { opens }
+  Typed {
+    stem: right.stem,
+    is_capital: right.is_capital != (changes_case and may_change),
+    has_stop,
+  }
 }
 
 // `origins` has a position in the answer for each written word, or none for the extra one.
