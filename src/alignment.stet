@@ -39,19 +39,15 @@ spec fn Texts.fit(self, pairing: Pairing, places: [Size]) -> Bool {
     and every place in places { place <= @expected.size }
 }
 
-spec fn Texts.has_no_loose_twins(self, pairing: Pairing) -> Bool {
-  every i in 0..@written.size, j in 0..@expected.size {
-    if pairing.expected_for[i] is none and pairing.written_for[j] is none {
-      @written[i].letters != @expected[j].letters
-    }
-  }
-}
-
 // It's for these two texts, and no two words with the same letters are both left loose.
 pub spec fn is_complete(pairing: Pairing, written: [Word], expected: [Word]) -> Bool {
   pairing.expected_for.size == written.size
     and pairing.written_for.size == expected.size
-    and Texts { written, expected, comparison: :any_case }.has_no_loose_twins(pairing)
+    and every i in 0..written.size, j in 0..expected.size {
+      if pairing.expected_for[i] is none and pairing.written_for[j] is none {
+        written[i].letters != expected[j].letters
+      }
+    }
 }
 
 // Two words with the same letters are both loose.

@@ -45,15 +45,19 @@ fn Penalties.better_of(self, best: Marking, tried: Marking?) -> Marking {
 // A new line-up may read any word anew, and so pass a misspelling or an accent on to another word.
 // That's no business of capitals, so it has to blame the very words that the usual marking does.
 fn line_up_by_case(written: [Word], expected: [Word], usual: Marking) -> Marking? {
-  proved require usual == mark_words(written, expected, :charged)
+  proved require usual.marks.size == written.size
 
   claim if result is some(marking) {
-    marking == mark_words(written, expected, :charged, :same_case)
+    marking.marks.size == written.size and is_sound(marking, written, expected, :charged)
   }
 
-  claim if is_within_one_move(written, expected, :same_case) { result is not none }
+  // It finds the move, if that's all that's wrong.
+  spec moves = if is_copy(written, expected, :same_case) { 0 } else { 1 }
+  claim if is_within_one_move(written, expected, :same_case)
+      and (usual.has_only_moves(0) or usual.has_only_moves(moves)) {
+    result is some(marking) and marking.has_only_moves(moves) and marking.count(:capital) == 0
+  }
 
-  proof exact_copies_are_copies(written, expected)
   marking = mark_words(written, expected, :charged, :same_case)
   if saves_only_capitals(marking, usual) and marking.blames_the_same_words(usual) { return marking }
 

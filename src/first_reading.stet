@@ -8,7 +8,7 @@ fn Texts.read_look_alikes_first(self, draft: [Pair], places: [Size]) -> Pairing 
   proved require places.size == @written.size and every place in places { place <= @expected.size }
   proved require if is_nearly_right { @is_exact(draft) }
 
-  claim @fit(result, places) and @has_no_loose_twins(result)
+  claim is_complete(result, @written, @expected)
   claim if is_nearly_right {
     is_flawless(result, @written, @expected, @comparison) and result.in_order().size == draft.size
   }
@@ -109,9 +109,9 @@ fn positions_near(center: Size, size: Size) -> List<Int> {
 // wrong copy of a repeated word, and the misspellings around it then seem to have moved. If more
 // words stay in order when they all count alike, this starts again from those.
 fn Texts.redraft(self, edit pairing: Pairing, places: [Size]) {
-  proved require @fit(pairing, places) and @has_no_loose_twins(pairing)
+  proved require @fit(pairing, places) and is_complete(pairing, @written, @expected)
 
-  claim @fit(pairing, places) and @has_no_loose_twins(pairing)
+  claim is_complete(pairing, @written, @expected)
   claim if @is_finished(old pairing) { pairing.builds_on(old pairing) }
 
   var meant = copy pairing

@@ -5,7 +5,7 @@ part of alignment
 fn Texts.pair_moves(self, edit pairing: Pairing, places: [Size]) {
   proved require @fit(pairing, places)
 
-  claim pairing.builds_on(old pairing) and @has_no_loose_twins(pairing)
+  claim pairing.builds_on(old pairing) and is_complete(pairing, @written, @expected)
 
   @pair_nearest(edit pairing, places, :same, reach: @expected.size)
   @pair_nearest(edit pairing, places, :accents, reach: @expected.size)

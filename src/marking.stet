@@ -33,40 +33,63 @@ spec fn stands_for(mark: Mark, position: Int) -> Bool {
 
 spec fn is_in_place(mark: Mark) -> Bool { mark is :paired(partner) and not partner.is_moved }
 
-// The verdicts, given which word of the answer each written word stands for.
-pub fn mark_pairs(
+// All that a marking promises, however its words were paired.
+pub spec fn is_sound(
+  marking: Marking,
   written: [Word],
   expected: [Word],
-  pairing: Pairing,
   capitals: Capitals,
-) -> Marking {
-  proved require is_complete(pairing, written, expected)
+) -> Bool {
+  marking.is_for(written, expected)
+    and marking.accounts_for_each_word_once(expected)
+    and marking.has_no_word_both_extra_and_omitted(written, expected)
+    and marking.charges_just_the_slips(written, expected)
+    and marking.charges_just_the_wrong_capitals(written, expected, capitals)
+    and marking.charges_the_fewest_moves(written, expected)
+}
 
-  claim result.marks.size == written.size
-
-  // Each word of the answer is either omitted, once, or has just one written word standing for it.
-  claim every position in 0..expected.size {
-    result.omitted.has(position) == every mark in result.marks { not stands_for(mark, position) }
-  }
-
-  claim every at in 1..result.omitted.size { result.omitted[at - 1] < result.omitted[at] }
-  claim every position in result.omitted { position < expected.size }
-  claim every at, mark in result.marks {
-    if mark is :paired(partner) {
-      partner.expected < expected.size
-        and every other in 0..at { not stands_for(result.marks[other], partner.expected) }
+// Each written word has one verdict, and every position is one of the answer's.
+spec fn Marking.is_for(self, written: [Word], expected: [Word]) -> Bool {
+  @marks.size == written.size
+    and (every position in @omitted { position < expected.size })
+    and every mark in @marks {
+      if mark is :paired(partner) { partner.expected < expected.size }
     }
-  }
+}
 
-  // A word is never both extra in one place and omitted in another, even with other accents.
-  claim every at, mark in result.marks {
+// Each word of the answer is either omitted, once, or has just one written word standing for it.
+spec fn Marking.accounts_for_each_word_once(self, expected: [Word]) -> Bool {
+  (every position in 0..expected.size {
+    @omitted.has(position) == every mark in @marks { not stands_for(mark, position) }
+  })
+    and (every at in 1..@omitted.size { @omitted[at - 1] < @omitted[at] })
+    and every at, mark in @marks {
+      if mark is :paired(partner) {
+        every other in 0..at { not stands_for(@marks[other], partner.expected) }
+      }
+    }
+}
+
+// That holds even if the two have different accents.
+spec fn Marking.has_no_word_both_extra_and_omitted(
+  self,
+  written: [Word],
+  expected: [Word],
+) -> Bool {
+  require @is_for(written, expected)
+
+  every at, mark in @marks {
     if mark is :extra {
-      every position in result.omitted { written[at].letters != expected[position].letters }
+      every position in @omitted { written[at].letters != expected[position].letters }
     }
   }
+}
 
-  // A word is charged for its spelling or its accents exactly when they differ from its partner's.
-  claim every at, mark in result.marks {
+// A word is charged for its spelling or its accents exactly when they differ from its partner's.
+spec fn Marking.charges_just_the_slips(self, written: [Word], expected: [Word]) -> Bool {
+  require @is_for(written, expected)
+
+  every at, mark in @marks {
     if mark is :paired(partner) {
       right = expected[partner.expected]
       (partner.slip is none)
@@ -74,10 +97,18 @@ pub fn mark_pairs(
         and (partner.slip == :spelling) == (written[at].letters != right.letters)
     }
   }
+}
 
-  // A word is charged for its capitals exactly when they count and are wrong, unless it's
-  // misspelled.
-  claim every at, mark in result.marks {
+// A word is charged for its capitals exactly when they count and are wrong, unless it's misspelled.
+spec fn Marking.charges_just_the_wrong_capitals(
+  self,
+  written: [Word],
+  expected: [Word],
+  capitals: Capitals,
+) -> Bool {
+  require @is_for(written, expected)
+
+  every at, mark in @marks {
     if mark is :paired(partner) {
       partner.pays_capitals
         == (capitals == :charged
@@ -88,27 +119,41 @@ pub fn mark_pairs(
           }))
     }
   }
+}
 
+// The words that aren't charged as moved really are in the answer's order, and no longer run of the
+// paired words is.
+spec fn Marking.charges_the_fewest_moves(self, written: [Word], expected: [Word]) -> Bool {
+  require @is_for(written, expected)
+
+  (every later in 0..written.size, earlier in 0..later {
+    if @marks[earlier] is :paired(first) and @marks[later] is :paired(second) {
+      first.is_moved or second.is_moved or first.expected < second.expected
+    }
+  })
+    and every run: List<Pair> {
+      if is_line_up(run, written.size, expected.size)
+          and (every pair in run { stands_for(@marks[pair.written], pair.expected) }) {
+        run.size <= @marks.count(is_in_place)
+      }
+    }
+}
+
+// The verdicts, given which word of the answer each written word stands for.
+pub fn mark_pairs(
+  written: [Word],
+  expected: [Word],
+  pairing: Pairing,
+  capitals: Capitals,
+) -> Marking {
+  proved require is_complete(pairing, written, expected)
+
+  claim result.marks.size == written.size and is_sound(result, written, expected, capitals)
   claim if capitals == :ignored { result.count(:capital) == 0 }
 
   // No word pays for both its spelling and its capitals.
   claim every mark in result.marks {
     not (mark.is_charged_for(:spelling) and mark.is_charged_for(:capital))
-  }
-
-  // The words that aren't charged as moved really are in the answer's order.
-  claim every later in 0..written.size, earlier in 0..later {
-    if result.marks[earlier] is :paired(first) and result.marks[later] is :paired(second) {
-      first.is_moved or second.is_moved or first.expected < second.expected
-    }
-  }
-
-  // And as few as possible are charged: no longer run of the paired words is in that order.
-  claim every run: List<Pair> {
-    if is_line_up(run, written.size, expected.size)
-        and (every pair in run { stands_for(result.marks[pair.written], pair.expected) }) {
-      run.size <= result.marks.count(is_in_place)
-    }
   }
 
   Marking {
@@ -117,16 +162,10 @@ pub fn mark_pairs(
   }
 }
 
-// All that's claimed of mark_pairs holds for the marking.
-pub spec fn is_sound(
-  marking: Marking,
-  written: [Word],
-  expected: [Word],
-  capitals: Capitals,
-) -> Bool {
-  any pairing: Pairing {
-    is_complete(pairing, written, expected)
-      and marking == mark_pairs(written, expected, pairing, capitals)
+// Capitals aside, it has this many mistakes of order, and none of any other kind.
+pub spec fn Marking.has_only_moves(self, moves: Int) -> Bool {
+  every kind: Kind {
+    kind == :capital or @count(kind) == if kind == :order { moves } else { 0 }
   }
 }
 
@@ -141,16 +180,12 @@ pub fn mark_words(
   claim if capitals == :ignored { result.count(:capital) == 0 }
 
   // A copy of the answer has no mistakes, except in its capitals.
-  claim if is_copy(written, expected, comparison) {
-    every kind: Kind { kind == :capital or result.count(kind) == 0 }
-  }
+  claim if is_copy(written, expected, comparison) { result.has_only_moves(0) }
 
   // Moving one word, however far and whatever words are repeated, is one mistake of order.
   claim if is_within_one_move(written, expected, comparison)
       and not is_copy(written, expected, comparison) {
-    every kind: Kind {
-      kind == :capital or result.count(kind) == if kind == :order { 1 } else { 0 }
-    }
+    result.has_only_moves(1)
   }
 
   // Neither has wrong capitals, if those were compared too.
@@ -162,12 +197,9 @@ pub fn mark_words(
   marking = mark_pairs(written, expected, pairing, capitals)
 
   prove if is_flawless(pairing, written, expected, comparison) {
-    every kind: Kind {
-      kind == :capital
-        or marking.count(kind)
-          == if kind == :order { written.size - pairing.in_order().size } else { 0 }
-    }
+    marking.has_only_moves(written.size - pairing.in_order().size)
   } by {
+    if marking.omitted.size > 0 { prove pairing.written_for[marking.omitted[0]] is none }
     prove marking.omitted.is_empty()
     only_order_is_charged(marking.marks)
   }

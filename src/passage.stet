@@ -14,14 +14,6 @@ pub fn read_passage(text: Str) -> Passage { split(unicode.nfd(text)) }
 // A line may end with LF, CR LF or CR.
 pub fn with_plain_line_ends(text: Str) -> Text { text.replace("\r\n", "\n").replace("\r", "\n") }
 
-// Texts that Unicode calls equivalent are read as the very same words, so nothing that comes later
-// can tell them apart.
-pub proof fn encoding_is_ignored(one: Str, other: Str) {
-  require unicode.nfd(one) == unicode.nfd(other)
-
-  claim read_passage(one) == read_passage(other)
-}
-
 fn split(decomposed: Str) -> Passage {
   chars = with_punctuation_apart(decomposed).char_list().filter(c => not is_invisible(c))
   var words = List<Word>(), end: Size = 0

@@ -19,7 +19,7 @@ fn Texts.may_be_tangled(self, pairing: Pairing) -> Bool {
 fn Texts.read_moves_first(self, first: Pairing, places: [Size]) -> Pairing {
   proved require @fit(first, places)
 
-  claim @fit(result, places) and @has_no_loose_twins(result)
+  claim is_complete(result, @written, @expected)
 
   right_weight: u16 = 60_000
 

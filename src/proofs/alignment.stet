@@ -223,9 +223,7 @@ proof fn draft_is_exact(texts: Texts, draft: [Pair], weight: fn(Pair) -> u16) {
 
 proof fn twin_is_found(texts: Texts, draft: [Pair], pairing: Pairing) {
   require texts.is_exact(draft)
-  require pairing.expected_for.size == texts.written.size
-    and pairing.written_for.size == texts.expected.size
-  require pairing.has_in_order(draft), texts.has_no_loose_twins(pairing)
+  require is_complete(pairing, texts.written, texts.expected), pairing.has_in_order(draft)
 
   claim is_flawless(pairing, texts.written, texts.expected, texts.comparison)
 
