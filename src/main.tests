@@ -3,20 +3,32 @@ import unicode
 import server/scenarios { CommandResult, run_command, write_file }
 import ./keyboards { Keystroke, on_first_keyboard, on_second_keyboard, with_the_same_capitals }
 
-const example_text: [u8] = embed "../examples/learner.txt"
-const example_answers: [u8] = embed "../examples/answers.txt"
-const example_key: [u8] = embed "../examples/key.txt"
-const example_key_text: [u8] = embed "../examples/key_learner.txt"
+const examples = embed "../examples/"
 
-fn with_example(scene: fn()) {
-  scenarios.run(main, autostart: false, () => {
-    write_file("text", example_text)
-    write_file("answers", example_answers)
+// Runs the scene on a simulated machine that has the command, and no files.
+pub fn with_command(scene: fn()) { scenarios.run(main, autostart: false, scene) }
+
+fn with_examples(scene: fn()) {
+  with_command(() => {
+    for (name, bytes) in examples { write_file("examples/{name}", bytes) }
     scene()
   })
 }
 
-fn refusal(message: Str) -> CommandResult {
+// Runs the command with the text on standard input, and the answers or the key in a file.
+pub fn mark(text: Str, answers: Str, options: Str = "") -> CommandResult {
+  write_file("answers", answers)
+  run_command("- answers {options}".trim(), input: text)
+}
+
+// The report from the tally on, which quotes neither text.
+pub fn tally_in(run: CommandResult) -> Text {
+  (_, tally) = run.stdout.cut_text("\nMistake ")
+  (_, score) = run.stdout.cut_text("\nScore: ")
+  tally else score else panic("there's no score")
+}
+
+pub fn refusal(message: Str) -> CommandResult {
   CommandResult { exit_code: 2, stderr: "dictation: {message}\n" }
 }
 
@@ -44,14 +56,14 @@ test "the example is marked and scored" with scenarios {
 
     Score: 15.5 / 20
     """
-  with_example(() => {
-    expect run_command("text answers") == CommandResult { stdout: "{expected}\n" }
+  with_examples(() => {
+    expect run_command("examples/learner.txt examples/answers.txt")
+      == CommandResult { stdout: "{expected}\n" }
   })
 }
 
 test "each option sets its own amount" with scenarios {
-  with_example(() => {
-    write_file("answers", "a b c d")
+  with_command(() => {
     (text, option, score) = each(
       ("b c d a", "--order 7", "13 / 20"),
       ("aa b c d", "--spelling 7", "13 / 20"),
@@ -61,26 +73,16 @@ test "each option sets its own amount" with scenarios {
       ("", "--out-of 100", "96 / 100"),
       ("", "--omitted 7", "0 / 20"),
     )
-    expect run_command("- answers {option}", input: text).stdout.ends_with("\nScore: {score}\n")
+    expect mark(text, "a b c d", option).stdout.ends_with("\nScore: {score}\n")
   })
 }
 
 test "a perfect text gets full marks, whichever file has the combining accents" with scenarios {
-  with_example(() => {
+  with_command(() => {
     (answer, text) = each(("Été\n", "E\u{301}te\u{301}"), ("\u{feff}E\u{301}te\u{301}\r\n", "Été"))
-    write_file("answers", answer)
-    expect run_command("- answers", input: text).stdout
+    expect mark(text, answer).stdout
       == "Marked against the answer on line 1.\n\nÉté\n\nNo mistakes.\n\nScore: 20 / 20\n"
   })
-}
-
-// The report from the tally on, which quotes neither text.
-fn verdict(answers: Str, text: Str, options: Str = "") -> Text {
-  write_file("answers", answers)
-  report = run_command("- answers --out-of 1000 {options}".trim(), input: text).stdout
-  (_, tally) = report.cut_text("\nMistake ")
-  (_, score) = report.cut_text("\nScore: ")
-  tally else score else panic("there's no score")
 }
 
 test "no keyboard changes the tally or the score" (text: List<Keystroke>, answer: List<Keystroke>)
@@ -88,9 +90,11 @@ test "no keyboard changes the tally or the score" (text: List<Keystroke>, answer
   // The last word keeps the answer from being empty.
   texts = [on_first_keyboard(text), on_second_keyboard(text)].map(it => "{it} fin")
   answers = [on_first_keyboard(answer), on_second_keyboard(answer)].map(it => "{it} fin")
-  with_example(() => {
-    expect verdict(answers[0], texts[0]) == verdict(answers[1], texts[1])
-    expect verdict(answers[0], answers[1]) == "1000 / 1000\n"
+  options = "--out-of 1000"
+  with_command(() => {
+    expect tally_in(mark(texts[0], answers[0], options))
+      == tally_in(mark(texts[1], answers[1], options))
+    expect tally_in(mark(answers[1], answers[0], options)) == "1000 / 1000\n"
   })
 }
 
@@ -99,53 +103,45 @@ test "the report is the same for composed and decomposed files" (
   answers: List<Keystroke>,
 ) with scenarios {
   (written, accepted) = (on_first_keyboard(text), "{on_first_keyboard(answers)}\nété")
-  with_example(() => {
-    write_file("answers", unicode.nfc(accepted))
-    one = run_command("- answers", input: unicode.nfd(written))
-    write_file("answers", unicode.nfd(accepted))
-    expect one.exit_code == 0 and run_command("- answers", input: unicode.nfc(written)) == one
+  with_command(() => {
+    one = mark(unicode.nfd(written), unicode.nfc(accepted))
+    expect one.exit_code == 0 and mark(unicode.nfc(written), unicode.nfd(accepted)) == one
   })
 }
 
 test "a Catalan l·l is one word, whichever file has it as one character" with scenarios {
-  with_example(() => {
+  with_command(() => {
     (answer, text) = each(("co\u{140}lecció", "col·lecció"), ("col·lecció", "co\u{140}lecció"))
-    write_file("answers", answer)
-    expect run_command("- answers", input: text).stdout
+    expect mark(text, answer).stdout
       == "Marked against the answer on line 1.\n\ncol·lecció\n\nNo mistakes.\n\nScore: 20 / 20\n"
-    expect run_command("- answers", input: "collecció").stdout.ends_with("\nScore: 19 / 20\n")
+    expect mark("collecció", answer).stdout.ends_with("\nScore: 19 / 20\n")
   })
 }
 
 test "the report says when another script is left out" with scenarios {
-  with_example(() => {
-    write_file("answers", "καλημέρα")
-    expect run_command("- answers", input: "καλημερα").stdout.ends_with(
+  with_command(() => {
+    expect mark("καλημερα", "καλημέρα").stdout.ends_with(
       "\nNote: accents are told from spelling only on Latin letters.\n\nScore: 19 / 20\n"
     )
   })
 }
 
 test "input that can't be marked is refused, with no score" with scenarios {
-  with_example(() => {
+  (text, answers) = ("examples/learner.txt", "examples/answers.txt")
+  with_examples(() => {
     latin_1: List<u8> = [0xe9, 't', 0xe9]
     write_file("old", latin_1)
     write_file("blank", "\n...\n")
-    expect run_command("old answers") == refusal(`"old": it isn't UTF-8 text`)
-    expect run_command("- answers", input: latin_1)
+    expect run_command("old {answers}") == refusal(`"old": it isn't UTF-8 text`)
+    expect run_command("- {answers}", input: latin_1)
       == refusal("standard input: it isn't UTF-8 text")
-    expect run_command("text nowhere") == refusal(`"nowhere": no such file or folder`)
-    expect run_command("text blank") == refusal("the file of accepted answers has no words in it")
-    expect run_command("text answers --order -1")
+    expect run_command("{text} nowhere") == refusal(`"nowhere": no such file or folder`)
+    expect run_command("{text} blank") == refusal("the file of accepted answers has no words in it")
+    expect run_command("{text} {answers} --order -1")
       == refusal("--order: must be from 0 to 1000000 (see --help)")
-    expect run_command("text answers --accent 0.125")
+    expect run_command("{text} {answers} --accent 0.125")
       == refusal("--accent has to be a number with at most 2 decimal places (see --help)")
   })
-}
-
-fn run_with_key(key: Str, text: Str, options: Str = "") -> CommandResult {
-  write_file("key", key)
-  run_command("- key --key {options}".trim(), input: text)
 }
 
 test "the example key is marked and scored" with scenarios {
@@ -168,9 +164,8 @@ test "the example key is marked and scored" with scenarios {
 
     Score: 18.5 / 20
     """
-  with_example(() => {
-    write_file("key", example_key)
-    expect run_command("- key --key", input: example_key_text)
+  with_examples(() => {
+    expect run_command("examples/key_learner.txt examples/key.txt --key")
       == CommandResult { stdout: "{expected}\n" }
   })
 }
@@ -195,8 +190,8 @@ test "a key's paragraphs are one passage" with scenarios {
 
     Score: 19 / 20
     """
-  with_example(() => {
-    expect run_with_key(key, text) == CommandResult { stdout: "{expected}\n" }
+  with_command(() => {
+    expect mark(text, key, "--key") == CommandResult { stdout: "{expected}\n" }
   })
 }
 
@@ -212,8 +207,8 @@ test "any reading of a key gets full marks" with scenarios {
 
     Score: 20 / 20
     """
-  with_example(() => {
-    expect run_with_key(key, text) == CommandResult { stdout: "{expected}\n" }
+  with_command(() => {
+    expect mark(text, key, "--key") == CommandResult { stdout: "{expected}\n" }
   })
 }
 
@@ -239,8 +234,8 @@ test "a key's best reading is marked as an answer is" with scenarios {
 
     Score: 18.5 / 20
     """
-  with_example(() => {
-    expect run_with_key(key, text) == CommandResult { stdout: "{expected}\n" }
+  with_command(() => {
+    expect mark(text, key, "--key") == CommandResult { stdout: "{expected}\n" }
   })
 }
 
@@ -264,8 +259,8 @@ test "choices with the same name have to agree" with scenarios {
 
     Score: 19 / 20
     """
-  with_example(() => {
-    expect run_with_key(key, text) == CommandResult { stdout: "{expected}\n" }
+  with_command(() => {
+    expect mark(text, key, "--key") == CommandResult { stdout: "{expected}\n" }
   })
 }
 
@@ -290,15 +285,15 @@ test "the penalties choose among a key's readings" with scenarios {
 
     Score: 18.75 / 20
     """
-  with_example(() => {
-    expect run_with_key(key, text, "--extra 0.25") == CommandResult { stdout: "{expected}\n" }
+  with_command(() => {
+    expect mark(text, key, "--key --extra 0.25") == CommandResult { stdout: "{expected}\n" }
   })
 }
 
 test "braces and bars in the learner's text are punctuation" with scenarios {
-  with_example(() => {
-    expect run_with_key(`un {deux|2} trois`, `}un {deux|trois`).stdout.ends_with("20 / 20\n")
-    expect run_with_key(`un {deux|2}`, `un {deux|2}`).stdout.ends_with("19 / 20\n")
+  with_command(() => {
+    expect mark(`}un {deux|trois`, `un {deux|2} trois`, "--key").stdout.ends_with("20 / 20\n")
+    expect mark(`un {deux|2}`, `un {deux|2}`, "--key").stdout.ends_with("19 / 20\n")
   })
 }
 
@@ -329,9 +324,9 @@ test "a faulty key is refused, whatever the learner wrote" with scenarios {
     (`{Bonjour|}.`, "the key has a reading with no words in it"),
     (`{un|1} `.repeat(17), "the key has more than 65536 readings"),
   )
-  with_example(() => {
-    expect run_with_key(key, "Bonjour.\n") == refusal(message)
-    expect run_command("nowhere key --key") == refusal(message)
+  with_command(() => {
+    expect mark("Bonjour.\n", key, "--key") == refusal(message)
+    expect run_command("nowhere answers --key") == refusal(message)
   })
 }
 
@@ -344,9 +339,9 @@ test "no keyboard changes the score against a key" (
     "\{œ={typed[0]}|{typed[1]}} fin \{OE={typed[2]}|}"
   })
 
-  with_example(() => {
-    one = run_with_key(keys[0], on_first_keyboard(text), "--out-of 1000")
-    other = run_with_key(keys[1], on_second_keyboard(text), "--out-of 1000")
+  with_command(() => {
+    one = mark(on_first_keyboard(text), keys[0], "--key --out-of 1000")
+    other = mark(on_second_keyboard(text), keys[1], "--key --out-of 1000")
     expect one.exit_code == 0 and one.stdout.lines().last() == other.stdout.lines().last()
   })
 }
@@ -360,9 +355,9 @@ test "the report is the same for a composed and a decomposed key" (
   // With no hyphen, the key is refused if a letter comes before the brace and a space after it.
   hyphen = each("-", "")
   key = "été {typed[0]}{hyphen}\{é={typed[1]}|}\{É=|{typed[2]}}"
-  with_example(() => {
-    one = run_with_key(unicode.nfc(key), unicode.nfd(written))
-    expect run_with_key(unicode.nfd(key), unicode.nfc(written)) == one
+  with_command(() => {
+    one = mark(unicode.nfd(written), unicode.nfc(key), "--key")
+    expect mark(unicode.nfc(written), unicode.nfd(key), "--key") == one
     if hyphen == "-" { expect one.exit_code == 0 }
   })
 }
@@ -385,18 +380,12 @@ test "without --key, a key is read as answers, and the option is suggested" with
 
     Score: 19 / 20
     """
-  with_example(() => {
-    write_file("answers", "Il a la \{clé|clef}.\n")
-    expect run_command("- answers", input: "Il a la clef.\n") == CommandResult {
+  with_command(() => {
+    expect mark("Il a la clef.\n", "Il a la \{clé|clef}.\n") == CommandResult {
       stdout: "{expected}\n",
       stderr: "dictation: the answers seem to have choices. If they're a key, add --key\n",
     }
   })
-}
-
-fn run_with_answers(answers: Str, text: Str, options: Str = "") -> CommandResult {
-  write_file("answers", answers)
-  run_command("- answers {options}".trim(), input: text)
 }
 
 test "wrong capitals are marked when --capital is given" with scenarios {
@@ -422,9 +411,8 @@ test "wrong capitals are marked when --capital is given" with scenarios {
 
     Score: 18.5 / 20
     """
-  with_example(() => {
-    expect run_with_answers(answers, text, "--capital 0.5")
-      == CommandResult { stdout: "{expected}\n" }
+  with_command(() => {
+    expect mark(text, answers, "--capital 0.5") == CommandResult { stdout: "{expected}\n" }
   })
 }
 
@@ -448,8 +436,8 @@ test "without --capital, capitals don't count and have no row" with scenarios {
 
     Score: 19 / 20
     """
-  with_example(() => {
-    expect run_with_answers(answers, text) == CommandResult { stdout: "{expected}\n" }
+  with_command(() => {
+    expect mark(text, answers) == CommandResult { stdout: "{expected}\n" }
   })
 }
 
@@ -479,9 +467,8 @@ test "a word pays for capitals beside its accents, but not if it's misspelled or
 
     Score: 17 / 20
     """
-  with_example(() => {
-    expect run_with_answers(answers, text, "--capital 0.25")
-      == CommandResult { stdout: "{expected}\n" }
+  with_command(() => {
+    expect mark(text, answers, "--capital 0.25") == CommandResult { stdout: "{expected}\n" }
   })
 }
 
@@ -506,9 +493,8 @@ test "a first letter may follow the learner's own sentences" with scenarios {
 
     Score: 19 / 20
     """
-  with_example(() => {
-    expect run_with_answers(answers, text, "--capital 1")
-      == CommandResult { stdout: "{expected}\n" }
+  with_command(() => {
+    expect mark(text, answers, "--capital 1") == CommandResult { stdout: "{expected}\n" }
   })
 }
 
@@ -533,9 +519,8 @@ test "with --capital 0, the mistakes are shown but cost nothing" with scenarios 
 
     Score: 20 / 20
     """
-  with_example(() => {
-    expect run_with_answers(answers, text, "--capital 0")
-      == CommandResult { stdout: "{expected}\n" }
+  with_command(() => {
+    expect mark(text, answers, "--capital 0") == CommandResult { stdout: "{expected}\n" }
   })
 }
 
@@ -560,9 +545,8 @@ test "capitals count against a key" with scenarios {
 
     Score: 19 / 20
     """
-  with_example(() => {
-    expect run_with_answers(answers, text, "--key --capital 1")
-      == CommandResult { stdout: "{expected}\n" }
+  with_command(() => {
+    expect mark(text, answers, "--key --capital 1") == CommandResult { stdout: "{expected}\n" }
   })
 }
 
@@ -589,19 +573,19 @@ test "capitals count in other scripts" with scenarios {
 
     Score: 18 / 20
     """
-  with_example(() => {
-    expect run_with_answers(answers, text, "--capital 2")
-      == CommandResult { stdout: "{expected}\n" }
+  with_command(() => {
+    expect mark(text, answers, "--capital 2") == CommandResult { stdout: "{expected}\n" }
   })
 }
 
 test "--capital has the limits of the other penalties, and is in the help" with scenarios {
-  with_example(() => {
-    expect run_command("text answers --capital 0.125")
+  (text, answers) = ("examples/learner.txt", "examples/answers.txt")
+  with_examples(() => {
+    expect run_command("{text} {answers} --capital 0.125")
       == refusal("--capital has to be a number with at most 2 decimal places (see --help)")
-    expect run_command("text answers --capital {each("-1", "1000000.01")}")
+    expect run_command("{text} {answers} --capital {each("-1", "1000000.01")}")
       == refusal("--capital: must be from 0 to 1000000 (see --help)")
-    expect run_with_answers("Paris", "paris", "--capital 1000000").stdout.ends_with(" 0 / 20\n")
+    expect mark("paris", "Paris", "--capital 1000000").stdout.ends_with(" 0 / 20\n")
     expect run_command("--help").stdout.contains("--capital N   penalty for a word with wrong cap")
   })
 }
@@ -610,16 +594,12 @@ test "no keyboard changes what capitals cost" (keys: List<Keystroke>) with scena
   // The second keyboard's own capitals make the answer's differ from the text's.
   texts = [on_first_keyboard(keys), with_the_same_capitals(keys)].map(it => "{it} fin")
   answer = "{on_second_keyboard(keys)} fin"
-  with_example(() => {
-    expect verdict(answer, texts[0], "--capital 1") == verdict(answer, texts[1], "--capital 1")
-    expect verdict(texts[0], answer, "--capital 1") == verdict(texts[1], answer, "--capital 1")
-    expect verdict(texts[0], texts[1], "--capital 1") == "1000 / 1000\n"
+  options = "--out-of 1000 --capital 1"
+  with_command(() => {
+    expect tally_in(mark(texts[0], answer, options)) == tally_in(mark(texts[1], answer, options))
+    expect tally_in(mark(answer, texts[0], options)) == tally_in(mark(answer, texts[1], options))
+    expect tally_in(mark(texts[1], texts[0], options)) == "1000 / 1000\n"
   })
-}
-
-// The last line of the report.
-fn score_for(text: Str, answers: Str, options: Str = "") -> Text {
-  run_with_answers(answers, text, options).stdout.lines().last() else panic("there's no report")
 }
 
 test "quotation marks at an apostrophe cost nothing" with scenarios {
@@ -628,8 +608,9 @@ test "quotation marks at an apostrophe cost nothing" with scenarios {
     ("Titanic's", `"Titanic"'s`),
     (`l'"Odyssée"`, "l'Odyssée"),
   )
-  with_example(() => {
-    expect score_for(text, answers, each("", "--key", "--capital 1")) == "Score: 20 / 20"
+  with_command(() => {
+    expect mark(text, answers, each("", "--key", "--capital 1")).stdout
+      .ends_with("\nScore: 20 / 20\n")
   })
 }
 
@@ -656,16 +637,16 @@ test "a correction names a word without its quotation marks" with scenarios {
 
     Score: 19.5 / 20
     """
-  with_example(() => {
-    expect run_with_answers(answers, text) == CommandResult { stdout: "{expected}\n" }
+  with_command(() => {
+    expect mark(text, answers) == CommandResult { stdout: "{expected}\n" }
   })
 }
 
 test "the marked copy keeps the learner's quotation marks" with scenarios {
   answers = "The bowls are the dogs', said Titanic's cook, who reads l'Odyssée.\n"
   text = "\"The bowls are the dogs'\" said “Titanic”'s cook, who reads l'« Odyssée ».\n"
-  with_example(() => {
-    expect run_with_answers(answers, text) == CommandResult {
+  with_command(() => {
+    expect mark(text, answers) == CommandResult {
       stdout: "Marked against the answer on line 1.\n\n{text}\nNo mistakes.\n\nScore: 20 / 20\n",
     }
   })
@@ -691,12 +672,12 @@ test "a move in a copy without accents is one move" with scenarios {
 
     Score: 18.5 / 20
     """
-  with_example(() => {
-    expect run_with_answers("Il lui a demandé à boire.\n", "Il a lui demande a boire.\n")
+  with_command(() => {
+    expect mark("Il a lui demande a boire.\n", "Il lui a demandé à boire.\n")
       == CommandResult { stdout: "{expected}\n" }
     options = each("", "--key", "--capital 1")
-    expect score_for("Hier, a il parle a sa mere.", "Hier, il a parlé à sa mère.", options)
-      == "Score: 18 / 20"
+    expect mark("Hier, a il parle a sa mere.", "Hier, il a parlé à sa mère.", options).stdout
+      .ends_with("\nScore: 18 / 20\n")
   })
 }
 
@@ -707,8 +688,8 @@ test "a key with a slip that would mark a right copy wrong is refused" with scen
     ("Ce matin,\n\nje suis \{Marie-Ève=parti|partie} et je suis \{Marie-Ève=rentré|rentrée}.\n", 3),
     (`{moi=parti|moi=partie} {moi=rentré|moi=rentrée}`, 1),
   )
-  with_example(() => {
-    run = run_with_key(key, "Sur l'ile, il achète un paquet de ouate.\n")
+  with_command(() => {
+    run = mark("Sur l'ile, il achète un paquet de ouate.\n", key, "--key")
     expect run.exit_code == 2 and run.stdout == ""
     expect run.stderr.starts_with("dictation: line {line} of the key has a choice with ")
   })
@@ -721,9 +702,9 @@ test "a repeated word that's moved, omitted or extra brings no false capital" wi
     ("Ich weiß, dass sie kennen.", "Ich weiß, dass Sie sie kennen.", "19"),
     ("Il pleut, Il il part.", "Il pleut, il part.", "19"),
   )
-  with_example(() => {
-    expect score_for(text, answers, each("--capital 1", "--capital 1 --key"))
-      == "Score: {score} / 20"
+  with_command(() => {
+    expect mark(text, answers, each("--capital 1", "--capital 1 --key")).stdout
+      .ends_with("\nScore: {score} / 20\n")
   })
 }
 
@@ -746,12 +727,9 @@ test "the copy that has moved is the one whose capital is free" with scenarios {
 
     Score: 19.5 / 20
     """
-  with_example(() => {
-    expect run_with_answers(
-      "Rose porte une robe rose.\n",
-      "Rose, Rose porte une robe.\n",
-      "--capital 1",
-    ) == CommandResult { stdout: "{expected}\n" }
+  with_command(() => {
+    expect mark("Rose, Rose porte une robe.\n", "Rose porte une robe rose.\n", "--capital 1")
+      == CommandResult { stdout: "{expected}\n" }
   })
 }
 
@@ -774,21 +752,18 @@ test "the copy that's omitted is the one whose capitals aren't there" with scena
 
     Score: 19 / 20
     """
-  with_example(() => {
-    expect run_with_answers(
-      "Ich weiß, dass Sie sie kennen.\n",
-      "Ich weiß, dass sie kennen.\n",
-      "--capital 1",
-    ) == CommandResult { stdout: "{expected}\n" }
+  with_command(() => {
+    expect mark("Ich weiß, dass sie kennen.\n", "Ich weiß, dass Sie sie kennen.\n", "--capital 1")
+      == CommandResult { stdout: "{expected}\n" }
   })
 }
 
 test "one move or two capitals, whichever costs less, beside an omission too" with scenarios {
   text = "Wenn sie Sie sehen, winken wir. Ich weiß, dass sie kennen."
   answers = "Wenn Sie sie sehen, winken wir. Ich weiß, dass Sie sie kennen."
-  with_example(() => {
-    expect score_for(text, answers, "--capital 1") == "Score: 18.5 / 20"
-    expect score_for(text, answers, "--capital 0.1") == "Score: 18.8 / 20"
+  with_command(() => {
+    expect mark(text, answers, "--capital 1").stdout.ends_with("\nScore: 18.5 / 20\n")
+    expect mark(text, answers, "--capital 0.1").stdout.ends_with("\nScore: 18.8 / 20\n")
   })
 }
 
@@ -799,8 +774,8 @@ test "a word in capitals pays only for its accent" with scenarios {
     ("ZOE", "ZOÉ"),
     ("COÉFFICIENT", "COEFFICIENT"),
   )
-  with_example(() => {
-    expect score_for(text, answers, "--capital 1") == "Score: 19.5 / 20"
+  with_command(() => {
+    expect mark(text, answers, "--capital 1").stdout.ends_with("\nScore: 19.5 / 20\n")
   })
 }
 
@@ -826,9 +801,8 @@ test "an Œ may be typed as OE beside words in capitals" with scenarios {
 
     Score: 19 / 20
     """
-  with_example(() => {
-    expect run_with_answers(answers, text, "--capital 1")
-      == CommandResult { stdout: "{expected}\n" }
+  with_command(() => {
+    expect mark(text, answers, "--capital 1") == CommandResult { stdout: "{expected}\n" }
   })
 }
 
@@ -852,8 +826,8 @@ test "the penalties choose the answer, and lines with no words aren't answers" w
 
     Score: 19 / 20
     """
-  with_example(() => {
-    expect run_with_answers(answers, text, "--accent 2") == CommandResult { stdout: "{expected}\n" }
+  with_command(() => {
+    expect mark(text, answers, "--accent 2") == CommandResult { stdout: "{expected}\n" }
   })
 }
 
@@ -879,9 +853,8 @@ test "an empty text has every word omitted, and the score stops at zero" with sc
 
     Score: 0 / 5
     """
-  with_example(() => {
-    expect run_with_answers(answers, text, "--omitted 2 --out-of 5")
-      == CommandResult { stdout: "{expected}\n" }
+  with_command(() => {
+    expect mark(text, answers, "--omitted 2 --out-of 5") == CommandResult { stdout: "{expected}\n" }
   })
 }
 
@@ -906,8 +879,8 @@ test "a word that's moved and misspelled pays for both, under one number" with s
 
     Score: 18.5 / 20
     """
-  with_example(() => {
-    expect run_with_answers(answers, text) == CommandResult { stdout: "{expected}\n" }
+  with_command(() => {
+    expect mark(text, answers) == CommandResult { stdout: "{expected}\n" }
   })
 }
 
@@ -932,8 +905,8 @@ test "two words that are run together are a misspelling and an omission" with sc
 
     Score: 18 / 20
     """
-  with_example(() => {
-    expect run_with_answers(answers, text) == CommandResult { stdout: "{expected}\n" }
+  with_command(() => {
+    expect mark(text, answers) == CommandResult { stdout: "{expected}\n" }
   })
 }
 
@@ -958,9 +931,8 @@ test "one wrong capital beside another copy of the word is shown as a capital" w
 
     Score: 19 / 20
     """
-  with_example(() => {
-    expect run_with_answers(answers, text, "--capital 1")
-      == CommandResult { stdout: "{expected}\n" }
+  with_command(() => {
+    expect mark(text, answers, "--capital 1") == CommandResult { stdout: "{expected}\n" }
   })
 }
 
@@ -986,9 +958,8 @@ test "two copies that have changed places are shown as capitals if that costs le
 
     Score: 19.8 / 20
     """
-  with_example(() => {
-    expect run_with_answers(answers, text, "--capital 0.1")
-      == CommandResult { stdout: "{expected}\n" }
+  with_command(() => {
+    expect mark(text, answers, "--capital 0.1") == CommandResult { stdout: "{expected}\n" }
   })
 }
 
@@ -1004,16 +975,15 @@ test "a choice may lose its space against another choice" with scenarios {
 
     Score: 20 / 20
     """
-  with_example(() => {
-    expect run_with_answers(answers, text, "--key") == CommandResult { stdout: "{expected}\n" }
+  with_command(() => {
+    expect mark(text, answers, "--key") == CommandResult { stdout: "{expected}\n" }
   })
 }
 
 test "a file of answers with no words is refused" with scenarios {
   answers = "\n...\n"
   text = "Il pleut.\n"
-  with_example(() => {
-    expect run_with_answers(answers, text)
-      == refusal("the file of accepted answers has no words in it")
+  with_command(() => {
+    expect mark(text, answers) == refusal("the file of accepted answers has no words in it")
   })
 }
