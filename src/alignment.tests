@@ -1,10 +1,10 @@
+import ./helpers { Typeable, words_of }
 import ./marking { Kind, mark_words }
-import ./passage { read_passage }
 
 type Sample = a | le | la | les | chat | chats | dort
 
-fn words_of(samples: [Sample]) -> List<Word> {
-  read_passage(samples.map(sample => sample.name).join(" ")).words
+Sample is Typeable {
+  fn typed(self) -> Text { @name }
 }
 
 test "readings are compared by what they would be charged" (

@@ -140,7 +140,7 @@ fn cased(letter: Letter, is_capital: Bool) -> Str {
   if is_capital { letter.big } else { letter.small }
 }
 
-test "a word is judged letter by letter, as the ticket says" (
+test "a word is judged letter by letter, and only its first letter may be free" (
   letters: Letters,
   learner_opens: Bool,
   answer_opens: Bool,

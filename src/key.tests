@@ -96,7 +96,7 @@ test "a key may have 65536 readings, and no more" {
   expect fault_in("\{{"a|".repeat(65_536)}a}") == :too_many_readings
 }
 
-test "a drawn key has just the readings that the ticket describes, in order" (drawn: DrawnKey) {
+test "a drawn key has just the readings that are listed the slow way, in order" (drawn: DrawnKey) {
   written_out = drawn.readings()
   if written_out.any(reading => read_passage(reading).words.is_empty()) {
     expect fault_in(drawn.text()) == :no_words

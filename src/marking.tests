@@ -1,3 +1,4 @@
+import ./helpers { Typeable, with_move, words_of }
 import ./passage { read_passage }
 
 // Lists the mistakes in the written words, and then the omitted words.
@@ -169,8 +170,8 @@ table Sample | text: Str {
   dort       | "dort"
 }
 
-fn words_of(samples: [Sample]) -> List<Word> {
-  read_passage(samples.map(sample => sample.text).join(" ")).words
+Sample is Typeable {
+  fn typed(self) -> Text { @text }
 }
 
 fn counts(written: [Sample], answer: [Sample]) -> List<(Kind, Int)> {
@@ -196,9 +197,7 @@ test "moving any one word costs exactly one order mistake" (
   to: u8,
 ) {
   if answer.is_empty() { return }
-  var written = copy answer
-  moved = written.remove(Int(from) % answer.size)
-  written.insert(Int(to) % answer.size, moved)
+  written = with_move(answer, Int(from) % answer.size, Int(to) % answer.size)
   if written != answer { expect counts(written, answer) == [(Kind.order, 1)] }
 }
 

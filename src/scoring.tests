@@ -1,3 +1,5 @@
+import ./helpers { Typeable, with_move, words_of }
+
 const ones = Penalties { spelling: 1, accent: 1, omitted: 1, extra: 1, order: 1 }
 
 // The line of the chosen answer, and the points lost against it.
@@ -85,17 +87,14 @@ table Sample  | text: Str {
 
 type Samples = List<Sample> where 1 <= it.size <= 8
 
-fn words_of(samples: [Sample]) -> List<Word> {
-  read_passage(samples.map(sample => sample.text).join(" ")).words
+Sample is Typeable {
+  fn typed(self) -> Text { @text }
 }
 
 test "moving one word with its capitals is one mistake of order" (answer: Samples) {
   for from in 0..answer.size {
     for to in 0..answer.size {
-      var moved: List<Sample> = copy answer
-      word = moved.remove(from)
-      moved.insert(to, word)
-      (written, expected) = (words_of(moved), words_of(answer))
+      (written, expected) = (words_of(with_move(answer, from, to)), words_of(answer))
       marking = marking_for(written, expected, with_capitals)
       expect Kind.all.all(kind => marking.count(kind) <= Int(kind == :order))
     }

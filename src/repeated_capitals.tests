@@ -1,8 +1,7 @@
 // Draws one fault among words that repeat in both cases, with each first letter in a case that's
 // allowed where it ends up.
+import ./helpers { marking_of, with_move }
 import ./marking { Kind, Marking }
-import ./passage { read_passage }
-import ./scoring { Penalties, best_assessment, read_answers }
 
 table Stem | small: Str | big: Str {
   sie      | "sie"      | "Sie"
@@ -19,12 +18,8 @@ data Dictated { right: Typed, has_stop: Bool, changes_case: Bool }
 
 type Dictation = List<Dictated> where 1 <= it.size <= 6
 
-fn text_of(words: [Typed]) -> Text {
-  words
-    .map(word => {
-      "{if word.has_stop { "." } else { "," }} {if word.is_capital { word.stem.big } else { word.stem.small }}"
-    })
-    .join("")
+fn Typed.text(self) -> Text {
+  "{if @has_stop { "." } else { "," }} {if @is_capital { @stem.big } else { @stem.small }}"
 }
 
 // The answer's word at `origin`, as the learner may write it at `at`.
@@ -51,26 +46,13 @@ fn in_place(dictation: [Dictated]) -> List<Int?> {
   List<Int?>.filled_by(dictation.size, at => Int(at))
 }
 
-const penalties = Penalties {
-  spelling: 1,
-  accent: 0.5,
-  capital: 1,
-  omitted: 1,
-  extra: 1,
-  order: 0.5,
-}
-
-fn marking_of(text: Str, answer: Str, prices: Penalties = penalties) -> Marking {
-  best = best_assessment(read_passage(text).words, read_answers(answer), prices)
-  (best else panic("no answers")).marking
-}
-
 fn kinds_in(marking: Marking) -> List<Kind> {
   Kind.all.flat_map(kind => List.filled(marking.count(kind), kind))
 }
 
 fn charges(written: [Typed], dictation: [Dictated]) -> List<Kind> {
-  kinds_in(marking_of(text_of(written), text_of(dictation.map(word => word.right))))
+  answer = dictation.map(word => word.right.text())
+  kinds_in(marking_of(written.map(word => word.text()), answer, capital: 1))
 }
 
 test "one omitted word pays for that alone" (dictation: Dictation) {
@@ -89,17 +71,10 @@ test "one extra word pays for that alone" (dictation: Dictation, extra: Typed) {
   }
 }
 
-fn with_move(dictation: [Dictated], from: Int, to: Int) -> List<Typed> {
-  var origins = in_place(dictation)
-  moved = origins.remove(from)
-  origins.insert(to, moved)
-  copy_of(dictation, origins)
-}
-
 test "one moved word pays for that alone" (dictation: Dictation) {
   for from in 0..dictation.size {
     for to in 0..dictation.size {
-      written = with_move(dictation, from, to)
+      written = copy_of(dictation, with_move(in_place(dictation), from, to))
       found = charges(written, dictation)
       if written.map(word => word.stem) != dictation.map(word => word.right.stem) {
         expect found == [Kind.order]
@@ -117,7 +92,7 @@ test "a move in a copy without accents is shown as no more when capitals count" 
   accents = dictation.count(word => word.right.stem == :accented)
   for from in 0..dictation.size {
     for to in 0..dictation.size {
-      bare = with_move(dictation, from, to).map(word => {
+      bare = copy_of(dictation, with_move(in_place(dictation), from, to)).map(word => {
         Typed { ..word, stem: if word.stem == :accented { :sie } else { word.stem } }
       })
 
@@ -153,6 +128,6 @@ test "a sentence pays for its own fault, whatever is wrong in the others" (
   opening = "1 2 3 4 5 6 7 8 9 10 11."
   text = "{opening} {sentences.map(sentence => sentence.text).join(" ")}"
   answer = "0 {opening} {sentences.map(sentence => sentence.answer).join(" ")}"
-  marking = marking_of(if has_long_move { "{text} 0" } else { "0 {text}" }, answer)
+  marking = marking_of([if has_long_move { "{text} 0" } else { "0 {text}" }], [answer], capital: 1)
   expect kinds_in(marking) == faults.sorted_by(kind => Int(kind))
 }
