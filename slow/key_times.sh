@@ -12,8 +12,7 @@ cd "$folder"
 PROGRAM=$PROGRAM SECONDS_PER_COPY=2 "$tests/key.sh"
 
 # Four more choices make 65536 readings, and the text is the passage with each word backward.
-sed -n '/^cat > key/,/^END/p' "$tests/key.sh" | sed '1d; $d' \
-  | sed -E 's/(matin|jardin|village|fontaine)/{\1|\1s}/' > key
+sed -E 's/(matin|jardin|village|fontaine)/{\1|\1s}/' "$tests/data/long_key.txt" > key
 sed -E 's/\{(moi=)?([^|]*)\|[^}]*\}/\2/g' key | LC_ALL=C.UTF-8 rev > text
 
 start=$(date +%s)

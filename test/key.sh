@@ -2,41 +2,15 @@
 # Runs the built program, $PROGRAM, on keys of full size. It starts in an empty folder.
 set -eu
 
+data=$(dirname "$0")/data
+
 expect_line() {
   grep -qx -- "$1" report || { echo "expected the line '$1', but got:"; tail -12 report; exit 1; }
 }
 
 # 160 words with twelve two-way choices, and a copy with a dozen mistakes.
-cat > key <<'END'
-Le {maître|maitre} d'école est arrivé de bonne heure ce matin, car il avait perdu sa {clé|clef}
-la veille au soir. Il a traversé la cour, longé le mur du jardin et cherché sous le banc où les
-enfants prennent leur {goûter|gouter}. Quel {événement|évènement} pour le village !
-
-Je suis {moi=parti|partie} l'aider avec {21|vingt et un} camarades, avant qu'il {ne|} pleuve.
-Nous avons fouillé la {boîte|boite} aux lettres, le panier des {oignons|ognons} et même la mare
-aux {nénuphars|nénufars}. Le vent soufflait sur les toits, les feuilles tombaient des grands
-arbres et les oiseaux se cachaient dans la haie. Personne ne voulait rentrer sans avoir trouvé.
-
-Vers midi, une petite fille a vu briller quelque chose près de la fontaine, sur l'{île|ile} du
-parc. Elle a couru, elle a crié, et tout le monde est venu voir. Ce jour d'{août|aout}, je suis
-{moi=rentré|rentrée} très tard à la maison, sans un seul regret, et toute la famille
-m'attendait devant la porte avec un sourire de soulagement.
-END
-cat > text <<'END'
-Le maitre d'ecole est arriver de bonne heure ce matin, car il avait perdu sa clef
-la veille au soir. Il a traversé la cours, longé le mur du jardin et cherché sous le banc ou les
-enfants prenne leur gouter. Quel évènement pour le village !
-
-Je suis partie l'aider avec vingt et un camarades, avant qu'il pleuve.
-Nous avons fouillé la boite aux lettres, le panier des oignons et la mare même
-aux nénufars. Le vent soufflait sur les toits, les feuilles tombait des
-arbres et les oiseaux ce cachaient dans la haie. Personne ne voulait pas rentrer sans avoir trouvé.
-
-Vers midi, une petite fille a vu briller quelque chose près de la fontaine, sur l'ile du
-parc. Elle a couru, elle a crié, et tout le monde est venu voir. Ce jour d'aout, je suis
-rentré très tard a la maison, sans un seul regret, et toute la famille m'attendait devant la porte
-avec un sourire de soulagement.
-END
+cp "$data/long_key.txt" key
+cp "$data/long_copy.txt" text
 
 # The gate shares its machine, so it allows longer than slow/key_times.sh does.
 timeout "${SECONDS_PER_COPY:-20}" "$PROGRAM" text key --key > report \
