@@ -87,6 +87,34 @@ test "the example key is marked and scored" with scenarios {
   })
 }
 
+test "the example for capitals is marked and scored" with scenarios {
+  expected = """
+    Marked against the answer on line 1.
+
+    Hier, [eric]¹ a quitté [l'ITALIE]².
+
+    1  accent   "eric" should be "Éric"
+    1  capital  "eric" should be "Éric"
+    2  capital  "l'ITALIE" should be "l'Italie"
+
+    Mistake   Count  Each  Lost
+    spelling      0     1     0
+    accent        1   0.5   0.5
+    capital       2  0.25   0.5
+    omitted       0     1     0
+    extra         0     1     0
+    order         0   0.5     0
+    total         3           1
+
+    Score: 19 / 20
+    """
+  text = "Hier, eric a quitté l'ITALIE.\n"
+  with_examples(() => {
+    expect run_command("- examples/capitals.txt --capital 0.25", input: text)
+      == CommandResult { stdout: "{expected}\n" }
+  })
+}
+
 test "each option sets its own amount" with scenarios {
   with_command(() => {
     (text, option, score) = each(

@@ -1,0 +1,1 @@
+Hier, Éric a quitté l'Italie.
