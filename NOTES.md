@@ -27,7 +27,6 @@ None.
 - The penalties choose among the answers, but never change how words are lined up against one, except
   as "Capitals" says below.
 - Answers that cost the same are ranked by fewest mistakes, and then by their order in the file.
-- Lines end with LF, CR LF or CR.
 - A line of the answers file with no words is skipped, and a file with no answers is refused. An
   empty learner's text is marked, with every word omitted.
 - Each word of a moved phrase pays an order penalty. Where either of two phrases could be said to
@@ -38,8 +37,6 @@ None.
   like the words whose places they have.
 - A misspelled word counts as moved if fewer than half of its letters are wrong, or if half are and
   it's within 10 words of its place. Otherwise it's one extra word and one omitted word.
-- A word that's split in two, or two that are run together, is a misspelling plus an extra or an
-  omitted word.
 - Numbers are words, so "2" for "deux" is a misspelling unless an answer accepts it.
 - The strokes of ø, ł, đ and ħ, and the missing dot of ı, count as accents. A stroke may be typed as
   a combining slash on o or l, or a combining bar on d or h. ß isn't ss, and æ isn't ae.
@@ -49,13 +46,11 @@ None.
 - A full-width ＂ at an apostrophe is the same as a plain one, and a line break just inside guillemets
   is white space like any other. Such a word is marked from its first letter to its last, as in
   `[l'« Odyssee]¹ »`.
-- Catalan's l·l is part of one word, whether it's typed with ŀ, a middle dot or a look-alike such as •.
-  Leaving the dot out is a misspelling. A middle dot anywhere else separates words.
+- Catalan's l·l is part of one word, even with a look-alike of the dot such as •, and so is French
+  "professionnel·le". Leaving the dot out is a misspelling, and a full stop or a hyphen in its place splits
+  the word. A middle dot anywhere else separates words.
 - ŉ is the same as 'n, and a Roman numeral such as Ⅳ is the same as its letters.
 - Invisible characters, such as soft hyphens and byte-order marks, are ignored.
-- A moved word that's also miswritten pays one order penalty for the move, and the spelling or accent
-  penalty that it would have paid in its own place. It pays for wrong capitals too, if they count.
-- A quite different word in the right place, such as "o" for "eau", is one misspelling.
 - Two look-alike words that have changed places count as moved if they're within 10 words of each
   other. Further apart, as with "son" for "sont" in one sentence and the reverse in a later one, each
   is a misspelling. Words that differ only in their accents ("a" and "à") are accent mistakes, unless
@@ -68,37 +63,23 @@ None.
   a learner who moved one word, added another and left out a third may then be shown two moves and a
   misspelling. A long run of unrelated words before a right word, with as many omitted after it, is
   also read as misspellings, and the right word as moved.
-- A full stop always separates words, so "col.lecció" for "col·lecció" costs what any split word does,
-  and so does "col-lecció". French "professionnel·le" is one word by the rule for l·l.
-- "peut-être" is two words, so moving it costs two order penalties, "weekend" for "week-end" is two
-  mistakes, and "peut être" is free.
-- Different letters that look alike stay different. Ð for Đ, ǝ for ə, a Cyrillic а for a, and "nº" for
-  "n°" are misspellings.
-- Even without `--capital`, capitals can count in Turkish and German. I and İ are both read as capitals
-  of i, so "Işık" for "ışık" is an accent mistake. "STRASSE" for "Straße" is a misspelling.
-- Symbols, fractions and raised digits are punctuation. "5 $" for "5 €", "¼" for "½" and "m³" for "m²"
-  are free, while "m²" for "m2" is a misspelling.
 
 ### Capitals
 These apply only with `--capital`.
-- Capitals decide which copy of a repeated word has moved, or is omitted, extra or wrongly accented, if
-  that costs less, or as much with fewer mistakes. They never change how many words are misspelled,
-  wrongly accented, omitted or extra, and never save a move.
-- "wenn sie Sie sehen" for "wenn Sie sie sehen" is one move or two capitals, whichever costs less. Each
-  such place is judged by itself.
+- Capitals choose another copy of a repeated word, even for a wrong accent, only if that costs less, or
+  as much with fewer mistakes. Each such place is judged by itself. They never change how many words are
+  misspelled, wrongly accented, omitted or extra, and never save a move.
 - Mistakes of capitals count toward "fewest mistakes" in a tie, even if their penalty is 0.
-- Œ may be typed as OE or Oe, so an unaccented e after a capital O may be in either case, even
-  against an É. So "ZOe" for "ZOÉ" is only an accent mistake, while "ZOé" has wrong capitals. Any other
-  ligature counts as its letters, so only the I of Dutch Ĳ or IJ is a first letter.
+- An unaccented e after a capital O is free even against an É. So "ZOe" for "ZOÉ" is only an accent
+  mistake, while "ZOé" has wrong capitals. Any ligature but Œ counts as its letters, so only the I of
+  Dutch Ĳ or IJ is a first letter.
 - A digit isn't a letter, so the first letter of "2e" is the e.
-- Other forms of `.`, `!`, `?` and `…` open a sentence too, such as the full-width ones and ‼. A line
-  break, a colon, ¿ and 。 don't.
+- Other forms of `.`, `!`, `?` and `…` open a sentence too, such as the full-width ones and ‼.
 
 ### Keys
 - Readings that cost the same are ranked by fewest mistakes, and then by the earlier form at the first
   choice where they take different forms, even if those two forms read alike.
-- The number of readings counts every combination, even two that read alike. Choices with the same
-  name count once.
+- The number of readings counts every combination, even two that read alike.
 - Two names are the same if they're the same word, so their accents count. Text with an apostrophe, a
   hyphen or a space inside it isn't a name, so the `=` after it is refused. Outside a choice, `=` is
   punctuation.
