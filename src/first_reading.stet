@@ -19,9 +19,8 @@ fn Texts.read_look_alikes_first(self, draft: [Pair], places: [Size]) -> Pairing 
 
   // If just one word had moved, it has now found its twin.
   prove if is_nearly_right { @is_finished(pairing) and pairing.has_in_order(draft) } by {
-    prove pairing.has_in_order(draft)
     twin_is_found(self, draft, pairing)
-    order_is_best(self, draft, pairing)
+    order_is_best(self, draft, pairing)  // No pairing could keep more words in order.
   }
 
   spec before = pairing
@@ -40,7 +39,7 @@ fn Texts.read_look_alikes_first(self, draft: [Pair], places: [Size]) -> Pairing 
     prove pairing.builds_on(before)
     prove pairing.has_in_order(draft)
     prove is_flawless(pairing, @written, @expected, @comparison)
-    order_is_best(self, draft, pairing)
+    order_is_best(self, draft, pairing)  // So just the one word counts as moved.
   }
 
   pairing

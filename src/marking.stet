@@ -200,7 +200,6 @@ pub fn mark_words(
     marking.has_only_moves(written.size - pairing.in_order().size)
   } by {
     if marking.omitted.size > 0 { prove pairing.written_for[marking.omitted[0]] is none }
-    prove marking.omitted.is_empty()
     only_order_is_charged(marking.marks)
   }
 
