@@ -154,6 +154,12 @@ pub fn best_assessment(written: [Word], answers: [Answer], penalties: Penalties)
       best is some(leader) and is_fair(leader.lost, written, done.words, penalties)
     }
 
+    // And none of those answers costs less.
+    invariant every done in answers[..at] {
+      best is some(leader)
+        and leader.lost <= penalties.total(marking_for(written, done.words, penalties))
+    }
+
     candidate = assess(written, answer, penalties)
     if best is some(leader) and candidate.rank() >= leader.rank() { continue }
     best = candidate
